@@ -1,15 +1,31 @@
-// A simulated flash chip, held in memory.
+// A simulated flash chip, held in memory, whose power can be cut in the middle of any operation.
 
 pub module
 
+import random
 import ./flash { Flash, Geometry, PowerCut, erased_byte }
+
+// How much of a program or an erase gets done as the power fails.
+pub type Tear =
+  | nothing
+  | everything
+  // This many bytes from the start.
+  | first_bytes(Size)
+  // Each bit with an even chance, drawn from this seed.
+  | scattered(Int)
+  // The bits that are 1 in this mask, counted from the start. It does nothing past the mask's end.
+  | bits(List<u8>)
+
+// An outage that's due comes after that many more operations have finished.
+type Power = on | due(Size, Tear) | off
 
 pub type Chip {
   pub readonly shape: Geometry,
   // Every byte on the chip. Save these to keep the chip from one run to the next.
   pub readonly image: List<u8>,
-  // How often each sector has been erased.
+  // How often each sector has been erased, including erases that were cut short.
   pub readonly erase_counts: List<Int>,
+  power: Power = :on,
 } where image.size == shape.size() and erase_counts.size == shape.sector_count
 
 // Returns a chip that's fully erased.
@@ -27,22 +43,77 @@ pub fn Chip.from_image(shape: Geometry, take image: List<u8>) -> Chip? {
   Chip { shape, image, erase_counts: List.filled(shape.sector_count, 0) }
 }
 
+// Turns the power on, with no outage to come.
+pub fn Chip.power_on(edit self) { @power = :on }
+
+// Turns the power on for this many reads, programs and erases. The next one is torn, and it and all
+// later ones fail until the power is turned on again.
+pub fn Chip.power_on_for(edit self, operations: Size, take tear: Tear) {
+  @power = :due(operations, tear)
+}
+
 // An address or a sector that's off the chip is a bug in the caller, and panics.
 pub Chip is Flash {
   fn geometry(self) -> Geometry { @shape }
 
-  fn read(self, address: Size, edit into: [u8]) {
+  fn read(edit self, address: Size, edit into: [u8]) {
+    if @power.draw() is not none { fail PowerCut {} }
     into.copy_from(@image[address..address + into.size])
   }
 
   fn program(edit self, address: Size, bytes: [u8]) {
-    clear_bits(edit @image[address..address + bytes.size], bytes)
+    end = address + bytes.size
+    if @power.draw() is some(tear) {
+      reached = tear.mask(bytes.size)
+      clear_bits(edit @image[address..end], List.filled_by(bytes.size, i => bytes[i] | ~reached[i]))
+      fail PowerCut {}
+    }
+
+    clear_bits(edit @image[address..end], bytes)
   }
 
   fn erase(edit self, sector: Size) {
-    @erase_counts[sector] += 1
     start = sector * @shape.sector_size
-    @image[start..start + @shape.sector_size].fill(erased_byte)
+    end = start + @shape.sector_size
+    cut = @power.draw()
+    @erase_counts[sector] += 1
+    if cut is some(tear) {
+      set_bits(edit @image[start..end], tear.mask(@shape.sector_size))
+      fail PowerCut {}
+    }
+
+    @image[start..end].fill(erased_byte)
+  }
+}
+
+// Accounts for one operation. Returns how it's torn, if the power fails during it.
+fn Power.draw(edit self) -> Tear? {
+  match edit self {
+    :on => none
+    :off => fail PowerCut {}
+    :due(operations, _) if operations > 0 => {
+      operations -= 1
+      none
+    }
+    :due(_, tear) => {
+      last = copy tear
+      self = :off
+      last
+    }
+  }
+}
+
+// Returns `size` bytes, with a 1 for each bit that the torn operation reaches.
+fn Tear.mask(self, size: Size) -> List<u8> {
+  match self {
+    :nothing => List.filled(size, 0)
+    :everything => List.filled(size, 0xff)
+    :first_bytes(count) => List.filled_by(size, i => if i < count { 0xff } else { 0 })
+    :bits(mask) => List.filled_by(size, i => if i < mask.size { mask[i] } else { 0 })
+    :scattered(seed) => {
+      var rng = random.new(seed)
+      rng.bytes(size)
+    }
   }
 }
 
@@ -50,4 +121,10 @@ fn clear_bits(edit cells: [u8], bytes: [u8]) {
   require cells.size == bytes.size
 
   for i, byte in bytes { cells[i] &= byte }
+}
+
+fn set_bits(edit cells: [u8], mask: [u8]) {
+  require cells.size == mask.size
+
+  for i, bits in mask { cells[i] |= bits }
 }
