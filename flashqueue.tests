@@ -1,0 +1,92 @@
+import ./flash { Flash }
+
+// Each sector has room for 43 bytes of records, such as two reports of 16 bytes.
+const small = Geometry { sector_size: 64, sector_count: 3 }
+
+fn numbered(n: Int) -> List<u8> { copy "report {n.zero_pad(9)}".bytes }
+
+// Delivers everything that's owed, and returns it.
+fn Queue.drain(edit self) -> List<List<u8>> {
+  var reports = List<List<u8>>()
+  while @oldest() is some(report) {
+    @mark_delivered(report.id)
+    reports.push(report.bytes)
+  }
+
+  reports
+}
+
+test "reports come out in order, and stay until they're delivered" with Flash = Chip.new(small) {
+  var queue = Queue.open()
+  expect queue.oldest() is none
+
+  first = queue.append("Daisy")
+  second = queue.append("Clover")
+  expect first < second and queue.owed == 2
+  for _ in 0..2 {
+    expect queue.oldest() == Report { id: first, bytes: copy "Daisy".bytes }
+  }
+
+  queue.mark_delivered(first)
+  expect queue.oldest() == Report { id: second, bytes: copy "Clover".bytes }
+  queue.mark_delivered(second)
+  expect queue.oldest() is none and queue.owed == 0
+}
+
+test "a scan finds where things stood" with Flash = Chip.new(small) {
+  var queue = Queue.open()
+  ids = List.filled_by(3, n => queue.append(numbered(n)))
+  queue.mark_delivered(ids[0])
+
+  queue = Queue.open()
+  expect queue.owed == 2 and queue.oldest()?.id == ids[1]
+  _ = queue.append(numbered(3))
+  expect queue.drain() == [numbered(1), numbered(2), numbered(3)]
+  expect Queue.open().owed == 0
+}
+
+test "a report may be empty, fill a sector or look like erased flash" with Flash = Chip.new(small) {
+  var queue = Queue.open()
+  expect queue.max_report_size() == 38
+  reports = [List<u8>(), List.filled(38, u8(0xff)), List.filled(38, u8(0))]
+  for report in reports { _ = queue.append(report) }
+
+  queue = Queue.open()
+  expect queue.append([u8(0); 39]) fails :too_large
+  expect queue.drain() == reports
+}
+
+test "a full queue refuses a report, and writes nothing" with Flash = Chip.new(small) {
+  var queue = Queue.open()
+  for n in 0..6 { _ = queue.append(numbered(n)) }
+
+  image = copy Flash.image
+  expect queue.append(numbered(6)) fails :full
+  expect Flash.image == image
+  expect queue.drain() == List.filled_by(6, numbered)
+}
+
+test "only the oldest report can be marked delivered" with Flash = Chip.new(small) {
+  var queue = Queue.open()
+  expect queue.mark_delivered(0) fails NotOldest { id: 0 }
+
+  first = queue.append("Daisy")
+  second = queue.append("Clover")
+  for id in [second, first + 1, -1, Int.max_value()] {
+    expect queue.mark_delivered(id) fails NotOldest { .. }
+  }
+
+  expect queue.owed == 2 and queue.oldest()?.id == first
+}
+
+test "a repeated acknowledgment doesn't deliver the next report" with Flash = Chip.new(small) {
+  var queue = Queue.open()
+  first = queue.append("Daisy")
+  second = queue.append("Clover")
+  for _ in 0..2 { queue.mark_delivered(first) }
+  expect queue.owed == 1 and queue.oldest()?.id == second
+
+  for _ in 0..2 { queue.mark_delivered(second) }
+  expect queue.owed == 0
+  expect queue.mark_delivered(second + 100) fails NotOldest { .. }
+}

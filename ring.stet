@@ -1,0 +1,115 @@
+// Reads and writes the records on the chip. It keeps no state of its own.
+
+import ./flash { Flash, Geometry }
+import ./layout { record_header_size, record_status_at, sector_header_size }
+
+// Sectors are used in order, and a turn counts those that were used before. So it names both a
+// sector and a trip around the ring.
+pub data Place { turn: Size, offset: Size }
+
+pub data Record { place: Place, size: u16 }
+
+// The chip holds something that neither the queue nor a power cut could have left there.
+pub type Unreadable = damaged_at(Size) | other_geometry
+
+pub Unreadable is Shown {
+  fn text(self) -> Text {
+    match self {
+      :damaged_at(address) => "the queue is damaged at address {address}"
+      :other_geometry => "the queue was written with another sector size or sector count"
+    }
+  }
+}
+
+pub fn first_place(turn: Size) -> Place { Place { turn, offset: sector_header_size } }
+
+pub fn Place.address(self, shape: Geometry) -> Size {
+  @turn % shape.sector_count * shape.sector_size + @offset
+}
+
+// Unlike an address, this only grows as the ring is reused.
+pub fn Place.id(self, shape: Geometry) -> Int { @turn * shape.sector_size + @offset }
+
+// The place just after this record.
+pub fn Record.end(self) -> Place {
+  Place { ..@place, offset: @place.offset + record_header_size + @size }
+}
+
+pub fn read_report(shape: Geometry, record: Record) -> List<u8> {
+  var report = List.filled(record.size, u8(0))
+  Flash.read(record.place.address(shape) + record_header_size, edit report)
+  report
+}
+
+// These have to stay three programs, in this order. The size lets a scan step over whatever a cut
+// leaves of the report, and the status says that all of it is there.
+pub fn write_record(address: Size, report: [u8]) {
+  Flash.program(address, layout.record_header(u16(report.size)))
+  Flash.program(address + record_header_size, report)
+  Flash.program(address + record_status_at, [layout.valid_status])
+}
+
+pub fn write_delivered(address: Size) {
+  Flash.program(address + record_status_at, [layout.delivered_status])
+}
+
+// Moves the cursor past the next record that's owed, and returns that record. If there's none, the
+// cursor is left after the last record of `last_turn`.
+pub fn next_owed(shape: Geometry, edit cursor: Place, last_turn: Size) -> Record? {
+  loop {
+    place = cursor
+    state = record_state_at(shape, place)
+    size: u16 = match state {
+      :blank => {
+        if place.turn >= last_turn { return none }
+        cursor = first_place(place.turn + 1)
+        continue
+      }
+      :torn_size => 0
+      :half_written(size) | :owed(size) | :delivered(size) => size
+      :damaged => fail Unreadable.damaged_at(place.address(shape))
+    }
+
+    record = Record { place, size }
+    if record.end().offset > shape.sector_size { fail Unreadable.damaged_at(place.address(shape)) }
+    cursor = record.end()
+    if state is :owed(_) { return record }
+  }
+}
+
+fn record_state_at(shape: Geometry, place: Place) -> layout.RecordState {
+  if place.offset > shape.sector_size - record_header_size { return :blank }
+
+  var header = [u8(0); record_header_size]
+  Flash.read(place.address(shape), edit header)
+  layout.record_state(header)
+}
+
+fn sector_state_of(shape: Geometry, sector: Size) -> layout.SectorState {
+  var header = [u8(0); sector_header_size]
+  Flash.read(sector * shape.sector_size, edit header)
+  layout.sector_state(shape, header)
+}
+
+// The turns whose sectors make up the queue, including both ends.
+pub data Span { first: Size, last: Size }
+
+// Returns none if no sector has been started.
+pub fn find_span(shape: Geometry) -> Span? {
+  var span: Span? = none
+  for sector in 0..shape.sector_count {
+    match sector_state_of(shape, sector) {
+      :unused => {}
+      :other_geometry => fail Unreadable.other_geometry
+      :in_use(_) | :next_released(_) => span = Span { first: 0, last: sector }
+    }
+  }
+
+  span
+}
+
+// Makes a sector ready for its turn's records.
+pub fn start_sector(shape: Geometry, sector: Size, lap: u32) {
+  Flash.erase(sector)
+  Flash.program(sector * shape.sector_size, layout.sector_header(shape, lap))
+}
