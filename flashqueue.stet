@@ -19,13 +19,14 @@ pub type Unreadable = ring.Unreadable
 pub data Report { id: Int, bytes: List<u8> }
 
 // Why a report wasn't accepted. Nothing was written.
-pub type Refusal = full | too_large
+pub type Refusal = full | too_large | worn_out
 
 Refusal is Shown {
   fn text(self) -> Text {
     match self {
       :full => "the queue is full of reports that haven't been delivered"
       :too_large => "the report doesn't fit in a sector"
+      :worn_out => "the ring has been around 2^32 times, which is all that a header can count"
     }
   }
 }
@@ -74,8 +75,15 @@ pub fn Queue.append(edit self, report: [u8]) -> Int fails Refusal | flash.PowerC
   if report.size > @max_report_size() { fail Refusal.too_large }
 
   place = @place_for(report.size)
-  if place.turn >= @shape.sector_count { fail Refusal.full }
-  if place.turn != @head?.turn { ring.start_sector(@shape, place.turn, 0) }
+  if place.turn != @head?.turn {
+    if @tail is some(tail) and place.turn >= tail.place.turn + @shape.sector_count {
+      fail Refusal.full
+    }
+
+    if place.turn / @shape.sector_count > u32.max_value() { fail Refusal.worn_out }
+    ring.start_turn(@shape, place.turn)
+  }
+
   ring.write_record(place.address(@shape), report)
 
   record = Record { place, size: u16(report.size) }

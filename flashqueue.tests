@@ -90,3 +90,63 @@ test "a repeated acknowledgment doesn't deliver the next report" with Flash = Ch
   expect queue.owed == 0
   expect queue.mark_delivered(second + 100) fails NotOldest { .. }
 }
+
+test "a sector is reused once all of it is delivered" with Flash = Chip.new(small) {
+  var queue = Queue.open()
+  ids = List.filled_by(6, n => queue.append(numbered(n)))
+  queue.mark_delivered(ids[0])
+  expect queue.append(numbered(6)) fails :full
+
+  queue.mark_delivered(ids[1])
+  expect Flash.erase_counts == [0, 0, 0]
+  expect queue.append(numbered(6)) > ids[5]
+  expect Flash.erase_counts == [1, 0, 0]
+
+  queue = Queue.open()
+  expect queue.drain() == List.filled_by(5, n => numbered(n + 2))
+}
+
+test "sectors wear evenly, and a restart costs no erase" with Flash = Chip.new(small) {
+  for n in 0..60 {
+    var queue = Queue.open()
+    _ = queue.append(numbered(n))
+    expect queue.drain() == [numbered(n)]
+  }
+
+  expect Flash.erase_counts == [9, 9, 9]
+}
+
+test "a chip that holds other data is erased a sector at a time" {
+  var chip = Chip.from_image(small, List.filled_by(192, i => u8(i))) else panic("wrong size")
+  with Flash = edit chip {
+    var queue = Queue.open()
+    for n in 0..3 { _ = queue.append(numbered(n)) }
+    queue = Queue.open()
+    expect queue.drain() == List.filled_by(3, numbered)
+  }
+
+  expect chip.erase_counts == [1, 1, 0]
+}
+
+test "one stray bit at the end of a sector is erased before the sector is used" {
+  shape = Geometry { sector_size: 600, sector_count: 2 }
+  with Flash = Chip.new(shape) {
+    Flash.program(each(0, 20, 21, 276, 277, 599), [0xfe])
+    var queue = Queue.open()
+    report = List.filled(queue.max_report_size(), u8(0xff))
+    _ = queue.append(report)
+    expect Flash.erase_counts == [1, 0] and queue.drain() == [report]
+  }
+}
+
+test "the last lap ends in a refusal, and not in ids that start again"
+    with Flash = Chip.new(small) {
+  for sector in 0..3 {
+    Flash.program(sector * 64, layout.sector_header(small, u32.max_value()))
+  }
+
+  var queue = Queue.open()
+  for n in 0..2 { _ = queue.append(numbered(n)) }
+  expect queue.append(numbered(2)) fails :worn_out
+  expect queue.drain() == [numbered(0), numbered(1)]
+}

@@ -1,6 +1,6 @@
 // Reads and writes the records on the chip. It keeps no state of its own.
 
-import ./flash { Flash, Geometry }
+import ./flash { Flash, Geometry, erased_byte }
 import ./layout { record_header_size, record_status_at, sector_header_size }
 
 // Sectors are used in order, and a turn counts those that were used before. So it names both a
@@ -94,22 +94,64 @@ fn sector_state_of(shape: Geometry, sector: Size) -> layout.SectorState {
 // The turns whose sectors make up the queue, including both ends.
 pub data Span { first: Size, last: Size }
 
-// Returns none if no sector has been started.
+// Finds the newest sector by its header, and the oldest by counting back around the ring. A sector
+// that has been released is left out whatever it holds, because a torn erase can set a delivered
+// record's status bit again. Returns none if no sector has been started.
 pub fn find_span(shape: Geometry) -> Span? {
   var span: Span? = none
   for sector in 0..shape.sector_count {
-    match sector_state_of(shape, sector) {
-      :unused => {}
+    (lap, sectors_kept) = match sector_state_of(shape, sector) {
+      :unused => continue
       :other_geometry => fail Unreadable.other_geometry
-      :in_use(_) | :next_released(_) => span = Span { first: 0, last: sector }
+      :in_use(lap) => (lap, Int(shape.sector_count))
+      :next_released(lap) => (lap, shape.sector_count - 1)
     }
+
+    turn = Int(lap) * shape.sector_count + sector
+    if span is some(newest) and newest.last > turn { continue }
+    span = Span { first: max(turn + 1 - sectors_kept, 0), last: turn }
   }
 
   span
 }
 
-// Makes a sector ready for its turn's records.
-pub fn start_sector(shape: Geometry, sector: Size, lap: u32) {
-  Flash.erase(sector)
-  Flash.program(sector * shape.sector_size, layout.sector_header(shape, lap))
+// Makes a sector ready for a turn's records, and gives up whatever it held. After a power cut this
+// is run again, and doesn't repeat an erase that had finished.
+pub fn start_turn(shape: Geometry, turn: Size) {
+  if turn >= shape.sector_count {
+    status = Place { turn: turn - 1, offset: layout.sector_status_at }
+    Flash.program(status.address(shape), [layout.next_released_status])
+  }
+
+  sector = turn % shape.sector_count
+  start = sector * shape.sector_size
+  header = layout.sector_header(shape, u32(turn / shape.sector_count))
+  if not (can_program(start, header) and is_blank_from(shape, first_place(turn))) {
+    Flash.erase(sector)
+  }
+
+  Flash.program(start, header)
+}
+
+// Whether programming this header would leave exactly it on the chip.
+fn can_program(address: Size, header: [u8; sector_header_size]) -> Bool {
+  var found = [u8(0); sector_header_size]
+  Flash.read(address, edit found)
+  for i, byte in header {
+    if (found[i] & byte) != byte { return false }
+  }
+
+  true
+}
+
+// Whether the sector is erased from this place to its end.
+fn is_blank_from(shape: Geometry, place: Place) -> Bool {
+  var buffer = [u8(0); 256]
+  for offset in place.offset..shape.sector_size by buffer.size {
+    size = min(buffer.size, shape.sector_size - offset)
+    Flash.read(Place { ..place, offset }.address(shape), edit buffer[..size])
+    if buffer[..size].any(byte => byte != erased_byte) { return false }
+  }
+
+  true
 }
