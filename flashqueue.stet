@@ -3,7 +3,7 @@
 pub module
 
 import ./chip
-import ./flash
+import ./flash { Flash }
 import ./layout { record_header_size, sector_header_size }
 import ./ring { Place, Record }
 
@@ -38,6 +38,13 @@ NotOldest is Shown {
   fn text(self) -> Text { "{@id} isn't the id of the oldest report that's owed" }
 }
 
+// An earlier call failed partway, so this queue may not match the chip. Open a new one.
+pub data MustReopen {}
+
+MustReopen is Shown {
+  fn text(self) -> Text { "the queue was interrupted, and has to be opened again" }
+}
+
 // This only remembers where things stand on the chip. Have one open for each chip, and always call
 // it with that chip as the provider of Flash.
 pub unique type Queue {
@@ -48,11 +55,13 @@ pub unique type Queue {
   tail: Record? = none,
   // How many reports are waiting to be delivered.
   pub readonly owed: Size = 0,
+  // This is set before each write and cleared after it, so a failure leaves it set.
+  is_interrupted: Bool = false,
 }
 
 // Scans the chip to find where things stood. A chip with no queue on it gives an empty one.
-pub fn Queue.open() -> Queue fails flash.PowerCut | ring.Unreadable uses flash.Flash {
-  shape = flash.Flash.geometry()
+pub fn Queue.open() -> Queue fails PowerCut | Unreadable uses Flash {
+  shape = Flash.geometry()
   span = ring.find_span(shape) else return Queue { shape }
 
   var cursor = ring.first_place(span.first), tail: Record? = none, owed = 0
@@ -69,28 +78,32 @@ pub fn Queue.max_report_size(self) -> Size {
   @shape.sector_size - sector_header_size - record_header_size
 }
 
-// Adds a report, and returns its id. The report has been accepted once this returns.
-pub fn Queue.append(edit self, report: [u8]) -> Int fails Refusal | flash.PowerCut
-    uses flash.Flash {
-  if report.size > @max_report_size() { fail Refusal.too_large }
+// Adds a report, and returns its id. The report has been accepted once this returns. After a
+// PowerCut, it's either in the queue whole or not there at all.
+pub fn Queue.append(edit self, report: [u8]) -> Int fails Refusal | PowerCut | MustReopen
+    uses Flash {
+  if @is_interrupted { fail MustReopen {} }
+  if @refusal(report.size) is some(reason) { fail reason }
 
   place = @place_for(report.size)
-  if place.turn != @head?.turn {
-    if @tail is some(tail) and place.turn >= tail.place.turn + @shape.sector_count {
-      fail Refusal.full
-    }
-
-    if place.turn / @shape.sector_count > u32.max_value() { fail Refusal.worn_out }
-    ring.start_turn(@shape, place.turn)
-  }
-
+  @is_interrupted = true
+  if place.turn != @head?.turn { ring.start_turn(@shape, place.turn) }
   ring.write_record(place.address(@shape), report)
+  @is_interrupted = false
 
   record = Record { place, size: u16(report.size) }
   @head = record.end()
   @tail = @tail else record
   @owed += 1
   place.id(@shape)
+}
+
+fn Queue.refusal(self, report_size: Size) -> Refusal? {
+  if report_size > @max_report_size() { return :too_large }
+
+  turn = @place_for(report_size).turn
+  if @tail is some(tail) and turn >= tail.place.turn + @shape.sector_count { return :full }
+  if turn / @shape.sector_count > u32.max_value() { :worn_out } else { none }
 }
 
 fn Queue.place_for(self, report_size: Size) -> Place {
@@ -100,22 +113,26 @@ fn Queue.place_for(self, report_size: Size) -> Place {
 }
 
 // Returns the oldest report that's owed, and goes on returning it until it's marked delivered.
-pub fn Queue.oldest(self) -> Report? fails flash.PowerCut uses flash.Flash {
+pub fn Queue.oldest(self) -> Report? fails PowerCut | MustReopen uses Flash {
+  if @is_interrupted { fail MustReopen {} }
   tail = try @tail
   Report { id: tail.place.id(@shape), bytes: ring.read_report(@shape, tail) }
 }
 
 // Marks the oldest report as delivered. An earlier id does nothing, since an acknowledgment may
-// arrive twice.
-pub fn Queue.mark_delivered(edit self, id: Int) fails NotOldest | flash.PowerCut | ring.Unreadable
-    uses flash.Flash {
+// arrive twice. After a PowerCut, the report may be offered again.
+pub fn Queue.mark_delivered(edit self, id: Int) fails NotOldest | PowerCut | Unreadable | MustReopen
+    uses Flash {
+  if @is_interrupted { fail MustReopen {} }
   head = @head else fail NotOldest { id }
   if 0 <= id < (@tail?.place else head).id(@shape) { return }
   tail = @tail else fail NotOldest { id }
   if id != tail.place.id(@shape) { fail NotOldest { id } }
 
+  @is_interrupted = true
   ring.write_delivered(tail.place.address(@shape))
   var cursor = tail.end()
   @tail = ring.next_owed(@shape, edit cursor, head.turn)
   @owed -= 1
+  @is_interrupted = false
 }

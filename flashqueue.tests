@@ -1,5 +1,3 @@
-import ./flash { Flash }
-
 // Each sector has room for 43 bytes of records, such as two reports of 16 bytes.
 const small = Geometry { sector_size: 64, sector_count: 3 }
 

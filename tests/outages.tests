@@ -1,0 +1,214 @@
+// Runs the queue through power cuts, beside a plain list of the reports that are owed.
+
+import flashqueue { Chip, Geometry, MustReopen, PowerCut, Queue, Refusal, Report, Tear }
+import random
+import flashqueue/flash { Flash }
+
+type Step = append(List<u8>) | deliver | restart
+
+type Rig { chip: Chip, queue: Queue, owed: List<Report> = [], newest_id: Int = -1, cuts: Int = 0 }
+
+fn Rig.new(shape: Geometry) -> Rig {
+  var chip = Chip.new(shape)
+  queue = with Flash = edit chip { Queue.open() }
+  Rig { chip, queue }
+}
+
+// Returns all that a restart would deliver, without disturbing the chip.
+fn survivors(chip: Chip) -> List<Report> {
+  var spare = copy chip, reports = List<Report>()
+  spare.power_on()
+  with Flash = edit spare {
+    var queue = Queue.open()
+    while queue.oldest() is some(report) {
+      queue.mark_delivered(report.id)
+      reports.push(report)
+    }
+  }
+
+  reports
+}
+
+fn Rig.accept(edit self, report: Report) {
+  expect report.id > @newest_id
+  @newest_id = report.id
+  @owed.push(report)
+}
+
+fn Rig.try_step(edit self, step: Step) {
+  match step {
+    :append(bytes) => {
+      id = with Flash = edit @chip { @queue.append(bytes) } catch Refusal.full {
+        expect not @owed.is_empty()
+        return
+      }
+
+      @accept(Report { id, bytes })
+    }
+    :deliver => with Flash = edit @chip {
+      offered = @queue.oldest()
+      expect offered == @owed.first()
+      if offered is some(report) {
+        @queue.mark_delivered(report.id)
+        @owed.remove(0)
+      }
+    }
+    :restart => @queue = with Flash = edit @chip { Queue.open() }
+  }
+}
+
+// The step that was cut short may have taken effect or not, but nothing else may have changed.
+fn Rig.recover(edit self, step: Step) {
+  @cuts += 1
+  found = survivors(@chip)
+  match step {
+    :append(bytes) if found.size > @owed.size => @accept(Report { id: found[@owed.size].id, bytes })
+    :deliver if found.size < @owed.size => { @owed.remove(0) }
+    else => {}
+  }
+
+  @chip.power_on()
+  @queue = with Flash = edit @chip { Queue.open() }
+}
+
+// Takes a step, and checks the queue's rules.
+fn Rig.run(edit self, step: Step) {
+  erases_before = copy @chip.erase_counts
+  owed_before = copy @owed
+  @try_step(step) catch PowerCut {} { @recover(step) }
+
+  expect survivors(@chip) == @owed
+  expect @queue.owed == @owed.size
+  for report in owed_before {
+    sector = report.id / @chip.shape.sector_size % @chip.shape.sector_count
+    expect @chip.erase_counts[sector] == erases_before[sector]
+  }
+}
+
+// Fills the queue until it refuses, empties it, and then keeps it nearly empty, for several laps.
+fn workload() -> List<Step> {
+  var steps = List<Step>()
+  for n in 0..9 { steps.push(:append(List.filled(n * 7 % 23, u8(n)))) }
+  steps.push(:restart)
+  steps.grow_by(9, :deliver)
+  for n in 0..8 {
+    steps.extend([:append(List.filled(n * 11 % 39, u8(0xff - n))), :deliver])
+  }
+
+  steps
+}
+
+const tears: List<Tear> = [
+  :nothing,
+  :everything,
+  :first_bytes(1),
+  :first_bytes(3),
+  :first_bytes(19),
+  :scattered(1),
+  // These spare a sector's header, so a torn erase leaves it looking sound. The first also turns
+  // a delivered record's status back into that of an owed one.
+  :bits(List.filled_by(64, i => if i == 25 { 0b10 } else { 0 })),
+  :bits(List.filled_by(64, i => if i > 20 { 0x55 } else { 0 })),
+]
+
+test "the power is cut at every operation of a workload" {
+  shape = Geometry { sector_size: 64, sector_count: each(2, 3) }
+  tear = tears[each(0..tears.size)]
+  steps = workload()
+  var operations = 0
+  loop {
+    var rig = Rig.new(shape)
+    rig.chip.power_on_for(operations, tear)
+    for step in steps { rig.run(step) }
+    if rig.cuts == 0 {
+      expect rig.chip.erase_counts.all(count => count > 0)
+      break
+    }
+
+    operations += 1
+  }
+
+  expect operations > 100
+}
+
+fn random_tear(edit rng: random.Rng, sector_size: Size) -> Tear {
+  kind = rng.below(6)
+  if kind == 0 { return :nothing }
+  if kind == 1 { return :everything }
+  if kind == 2 { return :first_bytes(rng.below(24)) }
+  if kind == 3 { return :scattered(rng.below(1_000_000)) }
+
+  // Just one bit, or all but one.
+  var mask = List.filled(sector_size, if kind == 4 { u8(0) } else { 0xff })
+  mask[rng.below(1 + rng.below(sector_size))] ^= u8(1 << rng.below(8))
+  :bits(mask)
+}
+
+test "cuts come one after another, on chips of any shape" (seed: u32) {
+  var rng = random.new(seed)
+  shape = Geometry { sector_size: rng.between(32, 100), sector_count: rng.between(2, 5) }
+  var rig = Rig.new(shape), cuts_staged = 0
+  for n in 0..300 {
+    if rig.cuts == cuts_staged {
+      rig.chip.power_on_for(rng.below(1 + rng.below(20)), random_tear(edit rng, shape.sector_size))
+      cuts_staged += 1
+    }
+
+    // The uplink is good and bad by turns, so the queue both fills and empties.
+    if rng.chance(if n / 30 % 2 == 0 { 0.2 } else { 0.7 }) {
+      rig.run(:deliver)
+    } else {
+      size = rng.between(0, rng.between(0, rig.queue.max_report_size()))
+      rig.run(:append(if rng.chance(0.2) { List.filled(size, 0xff) } else { rng.bytes(size) }))
+    }
+  }
+
+  expect rig.cuts > 10 and rig.chip.erase_counts.sum() > 0
+}
+
+test "a queue that was cut short does nothing until it's opened again" {
+  var rig = Rig.new(Geometry { sector_size: 64, sector_count: 2 })
+  rig.run(:append(copy "Daisy".bytes))
+  rig.chip.power_on_for(1, :everything)
+  expect rig.try_step(each(Step.deliver, :append(copy "Clover".bytes))) fails PowerCut {}
+
+  rig.chip.power_on()
+  image = copy rig.chip.image
+  with Flash = edit rig.chip {
+    expect rig.queue.append("Bramble") fails MustReopen {}
+    expect rig.queue.oldest() fails MustReopen {}
+    expect rig.queue.mark_delivered(rig.newest_id) fails MustReopen {}
+  }
+
+  expect rig.chip.image == image
+}
+
+test "a half-written record costs only its own space" {
+  var rig = Rig.new(Geometry { sector_size: 256, sector_count: 2 })
+  rig.run(:append(copy "Daisy".bytes))
+
+  // Two cuts tear the size, two tear the report, and one comes just before the status.
+  for operations in [0, 1, 0, 1, 2] {
+    rig.chip.power_on_for(operations, if operations == 2 { :nothing } else { :first_bytes(1) })
+    rig.run(:append(copy "Clover".bytes))
+  }
+
+  rig.run(:append(copy "Bramble".bytes))
+  expect rig.cuts == 5 and rig.owed.size == 2
+  expect rig.newest_id == 21 + (5 + 5) + 2 * 5 + 3 * (5 + 6)
+}
+
+test "cuts while a sector's header is written don't cost another erase" {
+  var rig = Rig.new(Geometry { sector_size: 32, sector_count: 2 })
+  report = copy "Clover".bytes
+  for step in [Step.append(report), :append(report), :deliver] { rig.run(step) }
+
+  // Releasing, reading and erasing come first. Later tries read twice, and don't erase.
+  for seed in 0..5 {
+    rig.chip.power_on_for(3, :scattered(seed))
+    rig.run(:append(report))
+  }
+
+  rig.run(:append(report))
+  expect rig.cuts == 5 and rig.owed.size == 2 and rig.chip.erase_counts == [1, 0]
+}
