@@ -63,6 +63,7 @@ pub unique type Queue {
 pub fn Queue.open() -> Queue fails PowerCut | Unreadable uses Flash {
   shape = Flash.geometry()
   span = ring.find_span(shape) else return Queue { shape }
+  ring.check_headers(shape, span)
 
   var cursor = ring.first_place(span.first), tail: Record? = none, owed = 0
   while ring.next_owed(shape, edit cursor, span.last) is some(record) {
@@ -70,6 +71,8 @@ pub fn Queue.open() -> Queue fails PowerCut | Unreadable uses Flash {
     owed += 1
   }
 
+  // A stray 0 here would spoil a report that's written over it.
+  if not ring.is_blank_from(shape, cursor) { fail Unreadable.damaged_at(cursor.address(shape)) }
   Queue { shape, head: cursor, tail, owed }
 }
 

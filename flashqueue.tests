@@ -148,3 +148,53 @@ test "the last lap ends in a refusal, and not in ids that start again"
   expect queue.append(numbered(2)) fails :worn_out
   expect queue.drain() == [numbered(0), numbered(1)]
 }
+
+// Returns the image of a queue that has reports at addresses 21, 42 and 85.
+fn sample_image() -> List<u8> {
+  var chip = Chip.new(small)
+  with Flash = edit chip {
+    var queue = Queue.open()
+    for n in 0..3 { _ = queue.append(numbered(n)) }
+  }
+
+  chip.image
+}
+
+fn drain_image(shape: Geometry, image: [u8]) -> List<List<u8>> {
+  with Flash = (Chip.from_image(shape, copy image) else panic("wrong size")) {
+    var queue = Queue.open()
+    queue.drain()
+  }
+}
+
+test "a saved image opens, but only with its own geometry" {
+  expect drain_image(small, sample_image()) == List.filled_by(3, numbered)
+  other = Geometry { sector_size: 96, sector_count: 2 }
+  expect drain_image(other, sample_image()) fails :other_geometry
+}
+
+test "a scan reports what no power cut could have done" {
+  (at, bytes, reported): (Int, List<u8>, Int) = each(
+    (0, [0], 0),                    // The header of a sector that's in use.
+    (42, [0], 42),                  // The size of a valid record.
+    (46, [0], 42),                  // Its status.
+    (42, [18, 0, 0xed, 0xff], 42),  // A size that runs past the sector's end.
+    (127, [0], 106),                // The space that the next record would go in.
+  )
+
+  var image = sample_image()
+  image[at..at + bytes.size].copy_from(bytes)
+  expect drain_image(small, image) fails :damaged_at(address) and address == reported
+}
+
+test "no flipped bit makes the queue panic, or spoils a report that's added afterward" {
+  for bit in 0..8 * small.size() {
+    var image = sample_image()
+    image[bit / 8] ^= u8(1 << (bit % 8))
+    with Flash = (Chip.from_image(small, image) else panic("wrong size")) {
+      var queue = Queue.open() catch Unreadable.damaged_at(_) { continue }
+      _ = queue.append(numbered(9))
+      expect queue.drain().last() == numbered(9)
+    }
+  }
+}

@@ -115,6 +115,15 @@ pub fn find_span(shape: Geometry) -> Span? {
   span
 }
 
+// Fails if a sector is missing from the span, since its reports would be lost without a word.
+pub fn check_headers(shape: Geometry, span: Span) {
+  for turn in span.first..span.last {
+    state = sector_state_of(shape, turn % shape.sector_count)
+    if state is :in_use(lap) | :next_released(lap) and lap == turn / shape.sector_count { continue }
+    fail Unreadable.damaged_at(Place { turn, offset: 0 }.address(shape))
+  }
+}
+
 // Makes a sector ready for a turn's records, and gives up whatever it held. After a power cut this
 // is run again, and doesn't repeat an erase that had finished.
 pub fn start_turn(shape: Geometry, turn: Size) {
@@ -145,7 +154,7 @@ fn can_program(address: Size, header: [u8; sector_header_size]) -> Bool {
 }
 
 // Whether the sector is erased from this place to its end.
-fn is_blank_from(shape: Geometry, place: Place) -> Bool {
+pub fn is_blank_from(shape: Geometry, place: Place) -> Bool {
   var buffer = [u8(0); 256]
   for offset in place.offset..shape.sector_size by buffer.size {
     size = min(buffer.size, shape.sector_size - offset)
