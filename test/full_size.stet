@@ -1,0 +1,52 @@
+// Runs the built package at the spec's size, and on the largest chip that it allows.
+
+import flashqueue { Chip, Geometry, Queue, Refusal }
+import flashqueue/flash { Flash }
+import ../demo/parlour
+
+fn check(holds: Bool, rule: Str) {
+  if not holds { panic("expected that {rule}") }
+}
+
+fn half_a_million_reports() {
+  var chip = Chip.new(Geometry { sector_size: 4096, sector_count: 16 })
+  start = Clock.monotonic()
+  tally = parlour.simulate_farm(edit chip, 500_000, seed: 2)
+  elapsed = Clock.monotonic() - start
+  Console.print("{tally.accepted} reports and {tally.power_cuts} cuts took {elapsed}")
+
+  check(tally.accepted > 450_000 and tally.power_cuts > 100, "the run is a busy one")
+  check(elapsed < 30s, "it takes seconds")
+
+  // A record is at most 48 bytes, so a sector holds at least 84. A cut may cost one more erase.
+  most_erases = (tally.accepted + tally.unsure) / 84 + tally.power_cuts
+  check(chip.erase_counts.sum() <= most_erases, "each erase is for a full sector")
+}
+
+fn largest_chip() {
+  shape = Geometry { sector_size: 65_536, sector_count: 16_384 }
+  with Flash = Chip.new(shape) {
+    var queue = Queue.open(), report = List.filled(queue.max_report_size(), u8(0x5a))
+    for n in 0..shape.sector_count + 1 {
+      report.store_le32(report.size - 4, u32(n))
+      _ = queue.append(report) catch Refusal.full { break }
+    }
+
+    queue = Queue.open()
+    check(queue.owed == shape.sector_count, "each sector holds one report of the largest size")
+    for n in 0..shape.sector_count {
+      report.store_le32(report.size - 4, u32(n))
+      offered = queue.oldest() else panic("report {n} is missing")
+      check(offered.bytes == report, "reports come back intact and in order")
+      queue.mark_delivered(offered.id)
+    }
+
+    _ = queue.append(report)
+    check(Queue.open().owed == 1, "the ring wraps around")
+  }
+}
+
+fn main() {
+  half_a_million_reports()
+  largest_chip()
+}
