@@ -57,11 +57,21 @@ pub Chip is Flash {
   fn geometry(self) -> Geometry { @shape }
 
   fn read(edit self, address: Size, edit into: [u8]) {
+    claim @image == old @image
+    claim if succeeds { into == @image[address..address + into.size] }
+
     if @power.draw() is not none { fail PowerCut {} }
     into.copy_from(@image[address..address + into.size])
   }
 
   fn program(edit self, address: Size, bytes: [u8]) {
+    // No bit is ever set, and none is cleared that wasn't asked for, even if the power fails.
+    claim @image.size == old @image.size
+    claim every at, held in old @image {
+      wanted = if address <= at < address + bytes.size { held & bytes[at - address] } else { held }
+      if succeeds { @image[at] == wanted } else { is_between(wanted, @image[at], held) }
+    }
+
     end = address + bytes.size
     if @power.draw() is some(tear) {
       reached = tear.mask(bytes.size)
@@ -73,6 +83,14 @@ pub Chip is Flash {
   }
 
   fn erase(edit self, sector: Size) {
+    // No bit is ever cleared, and none is set outside the sector, even if the power fails.
+    claim @image.size == old @image.size
+    claim every at, held in old @image {
+      is_inside = sector * @shape.sector_size <= at < (sector + 1) * @shape.sector_size
+      wanted = if is_inside { 0xff } else { held }
+      if succeeds { @image[at] == wanted } else { is_between(held, @image[at], wanted) }
+    }
+
     start = sector * @shape.sector_size
     end = start + @shape.sector_size
     cut = @power.draw()
@@ -84,6 +102,11 @@ pub Chip is Flash {
 
     @image[start..end].fill(erased_byte)
   }
+}
+
+// Whether `byte` has every 1 of `low`, and no 1 that `high` lacks.
+spec fn is_between(low: u8, byte: u8, high: u8) -> Bool {
+  (low & byte) == low and (byte & high) == byte
 }
 
 // Accounts for one operation. Returns how it's torn, if the power fails during it.
