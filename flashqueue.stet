@@ -58,9 +58,23 @@ pub unique type Queue {
   // This is set before each write and cleared after it, so a failure leaves it set.
   is_interrupted: Bool = false,
 }
+  claim if @tail is some(tail) { @head is some(head) and tail.place.turn <= head.turn }
+
+// Whether a sector is among those from the oldest owed report to the newest record.
+spec fn Queue.is_using(self, sector: Int) -> Bool {
+  @tail is some(tail)
+    and @head is some(head)
+    and any turn in tail.place.turn..=head.turn { turn % @shape.sector_count == sector }
+}
+
+spec fn wrote_nothing() -> Bool { Flash.program never called and Flash.erase never called }
 
 // Scans the chip to find where things stood. A chip with no queue on it gives an empty one.
 pub fn Queue.open() -> Queue fails PowerCut | Unreadable uses Flash {
+  // So a power cut during the scan can do no harm.
+  claim never uses Flash.program
+  claim never uses Flash.erase
+
   shape = Flash.geometry()
   span = ring.find_span(shape) else return Queue { shape }
   ring.check_headers(shape, span)
@@ -85,6 +99,14 @@ pub fn Queue.max_report_size(self) -> Size {
 // PowerCut, it's either in the queue whole or not there at all.
 pub fn Queue.append(edit self, report: [u8]) -> Int fails Refusal | PowerCut | MustReopen
     uses Flash {
+  claim before Flash.erase(sector) { not (old self).is_using(sector) }
+  claim Flash.erase.calls.size <= 1
+  claim if fails Refusal(_) { wrote_nothing() and identical(self, old self) }
+  claim if old @tail is none { never fails Refusal.full }
+  claim if succeeds { ring.write_record(report: report) returned _ }
+  claim if fails PowerCut(_) { @is_interrupted }
+  claim if old @is_interrupted { fails MustReopen(_) and wrote_nothing() and @is_interrupted }
+
   if @is_interrupted { fail MustReopen {} }
   if @refusal(report.size) is some(reason) { fail reason }
 
@@ -117,6 +139,10 @@ fn Queue.place_for(self, report_size: Size) -> Place {
 
 // Returns the oldest report that's owed, and goes on returning it until it's marked delivered.
 pub fn Queue.oldest(self) -> Report? fails PowerCut | MustReopen uses Flash {
+  claim never uses Flash.program
+  claim never uses Flash.erase
+  claim if @is_interrupted { fails MustReopen(_) }
+
   if @is_interrupted { fail MustReopen {} }
   tail = try @tail
   Report { id: tail.place.id(@shape), bytes: ring.read_report(@shape, tail) }
@@ -126,6 +152,18 @@ pub fn Queue.oldest(self) -> Report? fails PowerCut | MustReopen uses Flash {
 // arrive twice. After a PowerCut, the report may be offered again.
 pub fn Queue.mark_delivered(edit self, id: Int) fails NotOldest | PowerCut | Unreadable | MustReopen
     uses Flash {
+  // All that it can write is the status of the oldest report, and only when given that one's id.
+  claim never uses Flash.erase
+  claim before Flash.program(address, bytes) {
+    old @tail is some(tail)
+      and id == tail.place.id(old @shape)
+      and address == tail.place.address(old @shape) + layout.record_status_at
+      and bytes == [layout.delivered_status]
+  }
+
+  claim if fails PowerCut(_) { @is_interrupted }
+  claim if old @is_interrupted { fails MustReopen(_) and wrote_nothing() and @is_interrupted }
+
   if @is_interrupted { fail MustReopen {} }
   head = @head else fail NotOldest { id }
   if 0 <= id < (@tail?.place else head).id(@shape) { return }

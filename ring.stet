@@ -44,6 +44,20 @@ pub fn read_report(shape: Geometry, record: Record) -> List<u8> {
 // These have to stay three programs, in this order. The size lets a scan step over whatever a cut
 // leaves of the report, and the status says that all of it is there.
 pub fn write_record(address: Size, report: [u8]) {
+  require report.size <= u16.max_value()
+
+  spec header = layout.record_header(u16(report.size))
+  spec report_at = address + record_header_size
+  spec status_at = address + record_status_at
+
+  claim before Flash.program(at, bytes) {
+    (at == address and bytes == header)
+      or (at == report_at and bytes == report and Flash.program(address, header) returned _)
+      or (at == status_at and Flash.program(report_at, report) returned _)
+  }
+
+  claim if succeeds { Flash.program(status_at, [layout.valid_status]) returned _ }
+
   Flash.program(address, layout.record_header(u16(report.size)))
   Flash.program(address + record_header_size, report)
   Flash.program(address + record_status_at, [layout.valid_status])
@@ -127,6 +141,10 @@ pub fn check_headers(shape: Geometry, span: Span) {
 // Makes a sector ready for a turn's records, and gives up whatever it held. After a power cut this
 // is run again, and doesn't repeat an erase that had finished.
 pub fn start_turn(shape: Geometry, turn: Size) {
+  claim before Flash.erase(_) {
+    turn < shape.sector_count or Flash.program(bytes: [layout.next_released_status]) returned _
+  }
+
   if turn >= shape.sector_count {
     status = Place { turn: turn - 1, offset: layout.sector_status_at }
     Flash.program(status.address(shape), [layout.next_released_status])
