@@ -71,9 +71,10 @@ spec fn wrote_nothing() -> Bool { Flash.program never called and Flash.erase nev
 
 // Scans the chip to find where things stood. A chip with no queue on it gives an empty one.
 pub fn Queue.open() -> Queue fails PowerCut | Unreadable uses Flash {
-  // So a power cut during the scan can do no harm.
+  // The scan only reads, so a power cut during it can do no harm.
   claim never uses Flash.program
   claim never uses Flash.erase
+  claim terminates
 
   shape = Flash.geometry()
   span = ring.find_span(shape) else return Queue { shape }
@@ -81,6 +82,8 @@ pub fn Queue.open() -> Queue fails PowerCut | Unreadable uses Flash {
 
   var cursor = ring.first_place(span.first), tail: Record? = none, owed = 0
   while ring.next_owed(shape, edit cursor, span.last) is some(record) {
+    decreases (span.last - cursor.turn, shape.sector_size - cursor.offset)
+
     tail = tail else record
     owed += 1
   }

@@ -70,12 +70,16 @@ pub fn write_delivered(address: Size) {
 // Moves the cursor past the next record that's owed, and returns that record. If there's none, the
 // cursor is left after the last record of `last_turn`.
 pub fn next_owed(shape: Geometry, edit cursor: Place, last_turn: Size) -> Record? {
+  require cursor.turn <= last_turn, cursor.offset <= shape.sector_size
+
   loop {
+    decreases (last_turn - cursor.turn, shape.sector_size - cursor.offset)
+
     place = cursor
     state = record_state_at(shape, place)
     size: u16 = match state {
       :blank => {
-        if place.turn >= last_turn { return none }
+        if place.turn == last_turn { return none }
         cursor = first_place(place.turn + 1)
         continue
       }
