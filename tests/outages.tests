@@ -212,3 +212,9 @@ test "cuts while a sector's header is written don't cost another erase" {
   rig.run(:append(report))
   expect rig.cuts == 5 and rig.owed.size == 2 and rig.chip.erase_counts == [1, 0]
 }
+
+test "a caller can print what went wrong" {
+  expect "{PowerCut {}}" == "the flash chip has lost power"
+  expect "{MustReopen {}}" == "the queue was interrupted, and has to be opened again"
+  expect "{Refusal.full}" == "the queue is full of reports that haven't been delivered"
+}
