@@ -9,5 +9,14 @@
 2. I'm never handed a half-written report.
 3. No sector is erased while it holds a report that's still owed. A full queue refuses the new report instead.
 4. A report may be offered twice, but once I've marked it delivered it never comes back.
-5. The chip isn't worn out for nothing: a sector is erased only when its space is needed, once for each trip around the ring.
+5. The chip isn't worn out for nothing: a sector is erased only when its space is needed, once for each trip around the ring, unless a cut spoils the erase.
 6. The simulated chip behaves like flash: programming only clears bits, and only erasing a whole sector sets them.
+
+## Other rules
+- A report never spans two sectors. So a nearly full queue may refuse a large report and still accept a small one.
+- Space comes back a sector at a time, once all of that sector's reports are delivered. Until then, a half-written record takes up the space that it was given.
+- A report may be empty.
+- A chip on which the scan finds no sector header opens as an empty queue. Any other data on it is erased as its sectors are needed.
+- Opening fails with `:other_geometry` if it finds a header that was written for another sector size or count, and with `:damaged_at` if it finds something that no power cut could have left. Nothing is repaired or erased.
+- After 2^32 trips around the ring, new reports are refused as `:worn_out`. Those that are owed can still be delivered.
+- An erase that's cut short counts in `erase_counts`. A chip that's made from an image starts counting at 0.

@@ -1,2 +1,76 @@
 # flashqueue
-A persistent queue on simulated flash, which holds a milking parlour's unsent reports through power cuts and lost connections.
+A persistent queue on simulated flash, which holds a milking parlour's unsent reports through power cuts and lost connections. Wherever the power is cut, every accepted report survives, intact and in order, until it's marked delivered. One may be offered twice.
+
+Add it to a program with `stet add DIR farm/flashqueue`, where DIR is this folder.
+
+```stet
+import farm/flashqueue { Chip, Geometry, PowerCut, Queue }
+import farm/flashqueue/flash { Flash }
+
+fn main() {
+  var chip = Chip.new(Geometry { sector_size: 4096, sector_count: 16 })
+  var queue = with Flash = edit chip { Queue.open() }
+  with Flash = edit chip {
+    _ = queue.append("Daisy 12.4 l")
+    _ = queue.append("Clover 9.8 l")
+  }
+
+  // One more operation finishes, and the next is torn after three bytes.
+  chip.power_on_for(1, :first_bytes(3))
+  with Flash = edit chip {
+    _ = queue.append("Bramble 11.0 l") catch PowerCut {} { Console.print("the power failed") }
+  }
+
+  chip.power_on()
+  with Flash = edit chip {
+    queue = Queue.open()
+    while queue.oldest() is some(report) {
+      Console.print("sending {report.bytes.utf8_lossy()}")
+      queue.mark_delivered(report.id)  // Do this only once it has been acknowledged.
+    }
+  }
+}
+```
+That's demo/basic.stet. It prints that the power failed, and sends Daisy's and Clover's reports.
+
+| Call | What it does |
+|-|-|
+| `Queue.open()` | Scans the chip to find where things stood. |
+| `queue.append(bytes)` | Accepts a report and returns its id, or fails with `:full`, `:too_large` or `:worn_out`. |
+| `queue.oldest()` | Returns the oldest report that's owed, with its id, or none. |
+| `queue.mark_delivered(id)` | Marks that report delivered. An earlier id does nothing, and a later one fails. |
+| `queue.owed`, `queue.max_report_size()` | How many reports wait, and the largest that fits: a sector less 26 bytes. |
+| `chip.power_on_for(n, tear)` | Stages an outage after n operations. The `Tear` says which bits the next one reaches. |
+| `chip.power_on()` | Restores the power. |
+| `chip.image`, `Chip.from_image(shape, bytes)` | The chip's bytes, to keep between runs, and a chip that holds them. |
+| `chip.erase_counts` | How often each sector has been erased. |
+
+- **After a `PowerCut`, open the queue again.** A report that was being appended is then either there whole or not there, so appending it again may queue it twice, under two ids.
+- **Ids only grow,** and last across restarts, so a receiver spots a repeat by remembering the last id that it got.
+- **Keep one open queue for each chip.** The queue reaches the chip through the `Flash` port in flash.stet, which a driver of your own can provide.
+- A chip has 2 to 16,384 sectors, of 32 to 65,536 bytes each.
+
+## How it works
+A record takes five bytes more than its report. Its size is written first, then the report, and then a status bit is cleared to mark it valid. Another is cleared when it's delivered. Sizes and sector headers are stored beside their complements, so a torn one is always noticed. layout.stet has the details.
+
+A sector is erased only when the ring comes around to it and a new report needs its space. Before that, a bit in the newest sector's header marks it released, so that a half-finished erase can't bring delivered reports back.
+
+demo/parlour.stet passes 300,000 made-up reports through a 64 KiB chip, with some 230 power cuts, a failing uplink and lost acknowledgments. It takes about 40 ms, and erases once for every 88 reports:
+
+    stet build demo/parlour.stet -o tmp/parlour && tmp/parlour
+
+## What's proved
+- The chip's program only clears bits that it was asked to, and its erase only sets bits of one sector, even when the power fails. One that finishes does all of its work.
+- However a header is torn as it's written, it's never read as that of a valid record, another size or another lap.
+- A record's size is written before its report, and it's marked valid only after the whole report is written.
+- `append` erases at most one sector, and never one from that of the queue's oldest owed report to its newest. That the queue knows which report is the oldest is only tested.
+- A refused report changes nothing, and a queue with no oldest report is never full.
+- Opening the queue and reading a report write nothing, and the scan ends whatever is on the chip. `mark_delivered` never erases.
+- Once a cut has interrupted `append` or `mark_delivered`, that queue refuses to append, offer or mark anything.
+
+## What's only tested
+- **That reports survive as a whole:** intact, in order, never half-written, and never back once they're delivered. tests/outages.tests cuts the power at every operation of a workload, with eight kinds of tear, and at random in longer runs. After each step it compares what a restart would deliver with a plain list.
+- That the queue refuses only when it has to, and erases only to reuse a sector (tests/capacity.tests).
+- That it copes with half a million reports, and with a chip of 1 GiB (test/full_size.stet).
+
+Indexes and arithmetic that aren't proved safe are checked at run time. There's no checksum, so a bit that a real chip lost by itself could go unnoticed.
