@@ -198,3 +198,53 @@ test "no flipped bit makes the queue panic, or spoils a report that's added afte
     }
   }
 }
+
+// Returns a chip of four sectors, each with one owed report. They're on laps 2, 2, 1 and 1.
+fn wrapped_chip() -> Chip {
+  var wrapped = Chip.new(Geometry { sector_size: 48, sector_count: 4 })
+  with Flash = edit wrapped {
+    var queue = Queue.open()
+    for n in 0..10 {
+      id = queue.append(numbered(n))
+      if n < 6 { queue.mark_delivered(id) }
+    }
+  }
+
+  wrapped
+}
+
+test "a scan reports a missing header in any sector before the newest" {
+  wrapped = wrapped_chip()
+  expect drain_image(wrapped.shape, wrapped.image) == List.filled_by(4, n => numbered(n + 6))
+
+  start = 48 * each(2, 3, 0)
+  var image = copy wrapped.image
+  image[start..start + 48].fill(0xff)
+  expect drain_image(wrapped.shape, image) fails :damaged_at(address) and address == start
+}
+
+test "a scan reports a sector that's left from an earlier lap" {
+  wrapped = wrapped_chip()
+  (start, lap): (Int, u32) = each((96, 0), (144, 0), (0, 0), (0, 1))
+  var image = copy wrapped.image
+  image[start..start + 21].copy_from(layout.sector_header(wrapped.shape, lap))
+  expect drain_image(wrapped.shape, image) fails :damaged_at(address) and address == start
+}
+
+test "damage after a delivered report stops the queue, and nothing that's owed is erased"
+    with Flash = Chip.new(small) {
+  var queue = Queue.open()
+  ids = List.filled_by(6, n => queue.append(numbered(n)))
+
+  // The next record is in the same sector, or starts another. On lap 0, an id is an address.
+  damaged = each(1, 2)
+  for id in ids[..damaged - 1] { queue.mark_delivered(id) }
+  Flash.program(ids[damaged] + layout.record_status_at, [0])
+  expect queue.mark_delivered(ids[damaged - 1]) fails :damaged_at(at) and at == ids[damaged]
+
+  image = copy Flash.image
+  expect queue.append(numbered(6)) fails MustReopen {}
+  expect queue.oldest() fails MustReopen {}
+  expect Queue.open() fails :damaged_at(address) and address == ids[damaged]
+  expect Flash.image == image
+}
