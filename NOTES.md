@@ -18,5 +18,6 @@
 - A report may be empty.
 - A chip on which the scan finds no sector header opens as an empty queue. Any other data on it is erased as its sectors are needed.
 - Opening fails with `:other_geometry` if it finds a header that was written for another sector size or count, and with `:damaged_at` if it finds something that no power cut could have left. Nothing is repaired or erased.
+- `mark_delivered` fails with `:damaged_at` if, having marked its report, it meets damage on the way to the next, or finds that the reports end sooner or later than `owed` says. The queue then has to be opened again.
 - After 2^32 trips around the ring, new reports are refused as `:worn_out`. Those that are owed can still be delivered.
 - An erase that's cut short counts in `erase_counts`. A chip that's made from an image starts counting at 0.

@@ -59,6 +59,7 @@ pub unique type Queue {
   is_interrupted: Bool = false,
 }
   claim if @tail is some(tail) { @head is some(head) and tail.place.turn <= head.turn }
+  claim (@tail is none) == (@owed == 0)
 
 // Whether a sector is among those from the oldest owed report to the newest record.
 spec fn Queue.is_using(self, sector: Int) -> Bool {
@@ -176,7 +177,11 @@ pub fn Queue.mark_delivered(edit self, id: Int) fails NotOldest | PowerCut | Unr
   @is_interrupted = true
   ring.write_delivered(tail.place.address(@shape))
   var cursor = tail.end()
-  @tail = ring.next_owed(@shape, edit cursor, head.turn)
+  next = ring.next_owed(@shape, edit cursor, head.turn)
+
+  // The count and the chip can only disagree if something else has changed the chip.
+  if (next is none) != (@owed == 1) { fail Unreadable.damaged_at(tail.end().address(@shape)) }
+  @tail = next
   @owed -= 1
   @is_interrupted = false
 }

@@ -248,3 +248,25 @@ test "damage after a delivered report stops the queue, and nothing that's owed i
   expect Queue.open() fails :damaged_at(address) and address == ids[damaged]
   expect Flash.image == image
 }
+
+test "a report that appears behind an open queue's back is damage" with Flash = Chip.new(small) {
+  Flash.program(0, layout.sector_header(small, 0))
+  var queue = Queue.open()
+  first = queue.append("Daisy")
+  Flash.program(31, layout.record_header(0))
+  queue = Queue.open()
+
+  Flash.program(31 + layout.record_status_at, [layout.valid_status])
+  expect queue.mark_delivered(first) fails :damaged_at(31)
+  expect queue.oldest() fails MustReopen {}
+}
+
+test "a report that vanishes behind an open queue's back is damage" with Flash = Chip.new(small) {
+  var queue = Queue.open()
+  first = queue.append("Daisy")
+  second = queue.append("Clover")
+
+  Flash.program(second + layout.record_status_at, [layout.delivered_status])
+  expect queue.mark_delivered(first) fails :damaged_at(31)
+  expect queue.append("Bramble") fails MustReopen {}
+}
