@@ -60,6 +60,7 @@ pub Chip is Flash {
     claim @image == old @image
     claim if succeeds { into == @image[address..address + into.size] }
 
+    if address + into.size > @image.size { panic("a read goes past the end of the chip") }
     if @power.draw() is not none { fail PowerCut {} }
     into.copy_from(@image[address..address + into.size])
   }
@@ -73,6 +74,7 @@ pub Chip is Flash {
     }
 
     end = address + bytes.size
+    if end > @image.size { panic("a program goes past the end of the chip") }
     if @power.draw() is some(tear) {
       reached = tear.mask(bytes.size)
       clear_bits(edit @image[address..end], List.filled_by(bytes.size, i => bytes[i] | ~reached[i]))
@@ -91,6 +93,7 @@ pub Chip is Flash {
       if succeeds { @image[at] == wanted } else { is_between(held, @image[at], wanted) }
     }
 
+    if sector >= @shape.sector_count { panic("an erase is past the end of the chip") }
     start = sector * @shape.sector_size
     end = start + @shape.sector_size
     cut = @power.draw()
@@ -128,6 +131,8 @@ fn Power.draw(edit self) -> Tear? {
 
 // Returns `size` bytes, with a 1 for each bit that the torn operation reaches.
 fn Tear.mask(self, size: Size) -> List<u8> {
+  claim result.size == size
+
   match self {
     :nothing => List.filled(size, 0)
     :everything => List.filled(size, 0xff)

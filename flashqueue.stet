@@ -2,6 +2,8 @@
 
 pub module
 
+must only panic explicitly
+
 import ./chip
 import ./flash { Flash }
 import ./layout { record_header_size, sector_header_size }
@@ -58,8 +60,9 @@ pub unique type Queue {
   // This is set before each write and cleared after it, so a failure leaves it set.
   is_interrupted: Bool = false,
 }
-  claim if @tail is some(tail) { @head is some(head) and tail.place.turn <= head.turn }
-  claim (@tail is none) == (@owed == 0)
+  where if tail is some(oldest) { head is some(next) and oldest.place.turn <= next.turn },
+    if tail is some(oldest) { oldest.end().offset <= shape.sector_size },
+    (tail is none) == (owed == 0)
 
 // Whether a sector is among those from the oldest owed report to the newest record.
 spec fn Queue.is_using(self, sector: Int) -> Bool {
@@ -81,7 +84,7 @@ pub fn Queue.open() -> Queue fails PowerCut | Unreadable uses Flash {
   span = ring.find_span(shape) else return Queue { shape }
   ring.check_headers(shape, span)
 
-  var cursor = ring.first_place(span.first), tail: Record? = none, owed = 0
+  var cursor = ring.first_place(span.first), tail: Record? = none, owed: Size = 0
   while ring.next_owed(shape, edit cursor, span.last) is some(record) {
     decreases (span.last - cursor.turn, shape.sector_size - cursor.offset)
 
@@ -112,9 +115,8 @@ pub fn Queue.append(edit self, report: [u8]) -> Int fails Refusal | PowerCut | M
   claim if old @is_interrupted { fails MustReopen(_) and wrote_nothing() and @is_interrupted }
 
   if @is_interrupted { fail MustReopen {} }
-  if @refusal(report.size) is some(reason) { fail reason }
-
   place = @place_for(report.size)
+
   @is_interrupted = true
   if place.turn != @head?.turn { ring.start_turn(@shape, place.turn) }
   ring.write_record(place.address(@shape), report)
@@ -127,18 +129,21 @@ pub fn Queue.append(edit self, report: [u8]) -> Int fails Refusal | PowerCut | M
   place.id(@shape)
 }
 
-fn Queue.refusal(self, report_size: Size) -> Refusal? {
-  if report_size > @max_report_size() { return :too_large }
+// Returns where a report of this size would go.
+fn Queue.place_for(self, report_size: Size) -> Place fails Refusal {
+  claim if succeeds {
+    result.offset + record_header_size + report_size <= @shape.sector_size
+      and result.turn / @shape.sector_count <= u32.max_value()
+  }
 
-  turn = @place_for(report_size).turn
-  if @tail is some(tail) and turn >= tail.place.turn + @shape.sector_count { return :full }
-  if turn / @shape.sector_count > u32.max_value() { :worn_out } else { none }
-}
+  if report_size > @max_report_size() { fail :too_large }
 
-fn Queue.place_for(self, report_size: Size) -> Place {
   head = @head else return ring.first_place(0)
   fits = head.offset + record_header_size + report_size <= @shape.sector_size
-  if fits { head } else { ring.first_place(head.turn + 1) }
+  turn: Int = if fits { head.turn } else { head.turn + 1 }
+  if @tail is some(tail) and turn >= tail.place.turn + @shape.sector_count { fail :full }
+  if turn / @shape.sector_count > u32.max_value() { fail :worn_out }
+  if fits { head } else { ring.first_place(turn) }
 }
 
 // Returns the oldest report that's owed, and goes on returning it until it's marked delivered.

@@ -179,6 +179,7 @@ test "a scan reports what no power cut could have done" {
     (42, [0], 42),                  // The size of a valid record.
     (46, [0], 42),                  // Its status.
     (42, [18, 0, 0xed, 0xff], 42),  // A size that runs past the sector's end.
+    (42, [0xff, 0xff, 0, 0], 42),   // The largest size that a header can hold.
     (127, [0], 106),                // The space that the next record would go in.
   )
 

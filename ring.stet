@@ -4,10 +4,17 @@ import ./flash { Flash, Geometry, erased_byte }
 import ./layout { record_header_size, record_status_at, sector_header_size }
 
 // Sectors are used in order, and a turn counts those that were used before. So it names both a
-// sector and a trip around the ring.
-pub data Place { turn: Size, offset: Size }
+// sector and a trip around the ring. There are at most 2^32 trips, around 2^14 sectors.
+pub type Turn = Int where 0 <= it < 1 << 46
 
-pub data Record { place: Place, size: u16 }
+// A position in a sector, or just past its end.
+pub type Offset = Int where 0 <= it <= 65_536
+
+pub type Address = Int where 0 <= it <= 1 << 30
+
+pub data Place { turn: Turn, offset: Offset }
+
+pub data Record { place: Place, size: u16 } where place.offset + record_header_size + size <= 65_536
 
 // The chip holds something that neither the queue nor a power cut could have left there.
 pub type Unreadable = damaged_at(Size) | other_geometry
@@ -21,9 +28,9 @@ pub Unreadable is Shown {
   }
 }
 
-pub fn first_place(turn: Size) -> Place { Place { turn, offset: sector_header_size } }
+pub fn first_place(turn: Turn) -> Place { Place { turn, offset: sector_header_size } }
 
-pub fn Place.address(self, shape: Geometry) -> Size {
+pub fn Place.address(self, shape: Geometry) -> Address {
   @turn % shape.sector_count * shape.sector_size + @offset
 }
 
@@ -43,7 +50,7 @@ pub fn read_report(shape: Geometry, record: Record) -> List<u8> {
 
 // These have to stay three programs, in this order. The size lets a scan step over whatever a cut
 // leaves of the report, and the status says that all of it is there.
-pub fn write_record(address: Size, report: [u8]) {
+pub fn write_record(address: Address, report: [u8]) {
   require report.size <= u16.max_value()
 
   spec header = layout.record_header(u16(report.size))
@@ -63,14 +70,20 @@ pub fn write_record(address: Size, report: [u8]) {
   Flash.program(address + record_status_at, [layout.valid_status])
 }
 
-pub fn write_delivered(address: Size) {
+pub fn write_delivered(address: Address) {
   Flash.program(address + record_status_at, [layout.delivered_status])
 }
 
 // Moves the cursor past the next record that's owed, and returns that record. If there's none, the
 // cursor is left after the last record of `last_turn`.
-pub fn next_owed(shape: Geometry, edit cursor: Place, last_turn: Size) -> Record? {
+pub fn next_owed(shape: Geometry, edit cursor: Place, last_turn: Turn) -> Record? {
   require cursor.turn <= last_turn, cursor.offset <= shape.sector_size
+
+  claim old cursor.turn <= cursor.turn <= last_turn, cursor.offset <= shape.sector_size
+  claim if succeeds and result is some(record) {
+    record.place.turn == cursor.turn
+      and (cursor.turn > old cursor.turn or cursor.offset > old cursor.offset)
+  }
 
   loop {
     decreases (last_turn - cursor.turn, shape.sector_size - cursor.offset)
@@ -88,8 +101,11 @@ pub fn next_owed(shape: Geometry, edit cursor: Place, last_turn: Size) -> Record
       :damaged => fail Unreadable.damaged_at(place.address(shape))
     }
 
+    if place.offset + record_header_size + size > shape.sector_size {
+      fail Unreadable.damaged_at(place.address(shape))
+    }
+
     record = Record { place, size }
-    if record.end().offset > shape.sector_size { fail Unreadable.damaged_at(place.address(shape)) }
     cursor = record.end()
     if state is :owed(_) { return record }
   }
@@ -104,13 +120,15 @@ fn record_state_at(shape: Geometry, place: Place) -> layout.RecordState {
 }
 
 fn sector_state_of(shape: Geometry, sector: Size) -> layout.SectorState {
+  require sector < shape.sector_count
+
   var header = [u8(0); sector_header_size]
   Flash.read(sector * shape.sector_size, edit header)
   layout.sector_state(shape, header)
 }
 
 // The turns whose sectors make up the queue, including both ends.
-pub data Span { first: Size, last: Size }
+pub data Span { first: Turn, last: Turn } where first <= last
 
 // Finds the newest sector by its header, and the oldest by counting back around the ring. A sector
 // that has been released is left out whatever it holds, because a torn erase can set a delivered
@@ -144,7 +162,9 @@ pub fn check_headers(shape: Geometry, span: Span) {
 
 // Makes a sector ready for a turn's records, and gives up whatever it held. After a power cut this
 // is run again, and doesn't repeat an erase that had finished.
-pub fn start_turn(shape: Geometry, turn: Size) {
+pub fn start_turn(shape: Geometry, turn: Turn) {
+  require turn / shape.sector_count <= u32.max_value()
+
   claim before Flash.erase(_) {
     turn < shape.sector_count or Flash.program(bytes: [layout.next_released_status]) returned _
   }
