@@ -1,5 +1,8 @@
 // Reads and writes the records on the chip. It keeps no state of its own.
 
+import ./contents {
+  Owed, free_at, free_from, has_sound_records, is_blank, owed_from, reads_show, sector_of, state_at,
+}
 import ./flash { Flash, Geometry, erased_byte }
 import ./layout { record_header_size, record_status_at, sector_header_size }
 
@@ -42,7 +45,34 @@ pub fn Record.end(self) -> Place {
   Place { ..@place, offset: @place.offset + record_header_size + @size }
 }
 
+// Whether the image has this record, marked valid and not marked delivered.
+pub spec fn Record.is_owed(self, shape: Geometry, image: [u8]) -> Bool {
+  @end().offset <= shape.sector_size
+    and state_at(sector_of(shape, image, @place.turn), @place.offset) == :owed(@size)
+}
+
+// Whether this record has that report's place and size.
+pub spec fn Record.is_for(self, report: Owed) -> Bool {
+  @place.turn == report.turn and @place.offset == report.offset and @size == report.bytes.size
+}
+
+pub spec fn Place.owed_until(self, shape: Geometry, image: [u8], last: Int) -> [Owed] {
+  owed_from(shape, image, @turn, @offset, last)
+}
+
+// Whether a scan from here stops where one from the start of the sector does.
+pub spec fn Place.is_in_step(self, shape: Geometry, image: [u8]) -> Bool {
+  free_from(sector_of(shape, image, @turn), @offset) == free_at(sector_of(shape, image, @turn))
+}
+
 pub fn read_report(shape: Geometry, record: Record) -> List<u8> {
+  claim every image: List<u8> {
+    if succeeds and reads_show(shape, image) and record.end().offset <= shape.sector_size {
+      start = record.place.offset + record_header_size
+      result == sector_of(shape, image, record.place.turn)[start..start + record.size]
+    }
+  }
+
   var report = List.filled(record.size, u8(0))
   Flash.read(record.place.address(shape) + record_header_size, edit report)
   report
@@ -85,8 +115,46 @@ pub fn next_owed(shape: Geometry, edit cursor: Place, last_turn: Turn) -> Record
       and (cursor.turn > old cursor.turn or cursor.offset > old cursor.offset)
   }
 
+  // It passes over no report that's owed, and returns no record that isn't.
+  claim every image: List<u8> {
+    if succeeds and reads_show(shape, image) {
+      ahead = (old cursor).owed_until(shape, image, last_turn)
+      if result is some(record) {
+        record.is_owed(shape, image)
+          and ahead.size > 0
+          and record.is_for(ahead[0])
+          and cursor.owed_until(shape, image, last_turn) == ahead[1..]
+      } else {
+        ahead.size == 0
+          and cursor.turn == last_turn
+          and free_from(sector_of(shape, image, last_turn), cursor.offset) == cursor.offset
+      }
+    }
+  }
+
+  // It finds no damage where there's none.
+  claim every image: List<u8> {
+    if reads_show(shape, image) and (old cursor).is_in_step(shape, image) {
+      cursor.is_in_step(shape, image)
+        and not (fails Unreadable(_)
+          and has_sound_records(shape, image, old cursor.turn, last_turn))
+    }
+  }
+
   loop {
     decreases (last_turn - cursor.turn, shape.sector_size - cursor.offset)
+    invariant every image: List<u8> {
+      if reads_show(shape, image) {
+        cursor.owed_until(shape, image, last_turn)
+          == (old cursor).owed_until(shape, image, last_turn)
+      }
+    }
+
+    invariant every image: List<u8> {
+      if reads_show(shape, image) and (old cursor).is_in_step(shape, image) {
+        cursor.is_in_step(shape, image)
+      }
+    }
 
     place = cursor
     state = record_state_at(shape, place)
@@ -112,6 +180,12 @@ pub fn next_owed(shape: Geometry, edit cursor: Place, last_turn: Turn) -> Record
 }
 
 fn record_state_at(shape: Geometry, place: Place) -> layout.RecordState {
+  claim every image: List<u8> {
+    if succeeds and reads_show(shape, image) {
+      result == state_at(sector_of(shape, image, place.turn), place.offset)
+    }
+  }
+
   if place.offset > shape.sector_size - record_header_size { return :blank }
 
   var header = [u8(0); record_header_size]
@@ -197,10 +271,32 @@ fn can_program(address: Size, header: [u8; sector_header_size]) -> Bool {
 
 // Whether the sector is erased from this place to its end.
 pub fn is_blank_from(shape: Geometry, place: Place) -> Bool {
+  claim every image: List<u8> {
+    if succeeds and reads_show(shape, image) {
+      result == is_blank(sector_of(shape, image, place.turn), place.offset)
+    }
+  }
+
   var buffer = [u8(0); 256]
   for offset in place.offset..shape.sector_size by buffer.size {
+    invariant every image: List<u8> {
+      if reads_show(shape, image) {
+        every at in place.offset..min(offset, shape.sector_size) {
+          sector_of(shape, image, place.turn)[at] == erased_byte
+        }
+      }
+    }
+
     size = min(buffer.size, shape.sector_size - offset)
     Flash.read(Place { ..place, offset }.address(shape), edit buffer[..size])
+    prove every image: List<u8> {
+      if reads_show(shape, image) {
+        every at in offset..offset + size {
+          sector_of(shape, image, place.turn)[at] == buffer[at - offset]
+        }
+      }
+    }
+
     if buffer[..size].any(byte => byte != erased_byte) { return false }
   }
 
