@@ -1,15 +1,7 @@
 // What a chip's bytes mean, in the words that claims use. Nothing here is ever built or run.
 
-import ./flash { Flash, Geometry, erased_byte }
+import ./flash { Geometry, erased_byte }
 import ./layout { RecordState, SectorState, record_header_size, sector_header_size }
-
-// The image is the chip's size, and every read so far gave what it has there.
-pub spec fn reads_show(shape: Geometry, image: [u8]) -> Bool {
-  image.size == shape.size()
-    and every Flash.read(address, found) returned _ {
-      address + found.size <= image.size and found == image[address..address + found.size]
-    }
-}
 
 pub spec fn start_of(shape: Geometry, turn: Int) -> Int {
   turn % shape.sector_count * shape.sector_size
@@ -40,6 +32,12 @@ pub proof fn sector_is_on_chip(shape: Geometry, image: [u8], turn: Int) {
   claim 0 <= start
     and start + shape.sector_size <= image.size
     and sector_of(shape, image, turn) == image[start..start + shape.sector_size]
+}
+
+pub proof fn turns_share_a_sector(shape: Geometry, image: [u8], turn: Int) {
+  require turn >= 0
+
+  claim sector_of(shape, image, turn) == sector_of(shape, image, turn % shape.sector_count)
 }
 
 pub spec fn is_blank(sector: [u8], from: Int) -> Bool {
@@ -80,6 +78,10 @@ pub spec fn free_from(sector: [u8], at: Int) -> Int {
 // A record that's marked valid and isn't marked delivered.
 pub spec data Owed { turn: Int, offset: Int, bytes: List<u8> }
 
+pub spec fn Owed.end(self) -> Int { @offset + record_header_size + @bytes.size }
+
+pub spec fn Owed.id(self, shape: Geometry) -> Int { @turn * shape.sector_size + @offset }
+
 // The reports that one sector owes, from an offset on.
 pub spec fn owed_in(sector: [u8], turn: Int, at: Int) -> [Owed] {
   decreases max(sector.size - at, 0)
@@ -107,5 +109,160 @@ pub spec fn free_at(sector: [u8]) -> Int { free_from(sector, sector_header_size)
 pub spec fn has_sound_records(shape: Geometry, image: [u8], first: Int, last: Int) -> Bool {
   every turn in first..last + 1 {
     is_blank(sector_of(shape, image, turn), free_at(sector_of(shape, image, turn)))
+  }
+}
+
+pub spec fn header_of(sector: [u8]) -> [u8; sector_header_size] {
+  opaque
+
+  claim sector.size < sector_header_size or result == sector[..sector_header_size]
+
+  var header = [u8(0); sector_header_size]
+  if sector.size >= sector_header_size { header.copy_from(sector[..sector_header_size]) }
+  header
+}
+
+pub spec fn header_state(shape: Geometry, sector: [u8]) -> SectorState {
+  opaque
+
+  layout.sector_state(shape, header_of(sector))
+}
+
+// The lap that a sector's header names, or -1.
+pub spec fn lap_of(shape: Geometry, sector: [u8]) -> Int {
+  if header_state(shape, sector) is :in_use(lap) | :next_released(lap) { Int(lap) } else { -1 }
+}
+
+// The turn that a sector's header names. It's negative if there's none.
+pub spec fn turn_in(shape: Geometry, image: [u8], index: Int) -> Int {
+  lap_of(shape, sector_of(shape, image, index)) * shape.sector_count + index
+}
+
+// The latest turn that any of the first few sectors names, or -1.
+pub spec fn newest_among(shape: Geometry, image: [u8], count: Int) -> Int {
+  claim result >= -1
+  claim every index in 0..count { turn_in(shape, image, index) <= result }
+  claim result == -1 or any index in 0..count { turn_in(shape, image, index) == result }
+
+  if count <= 0 { return -1 }
+  max(newest_among(shape, image, count - 1), turn_in(shape, image, count - 1))
+}
+
+// The queue's newest turn, or -1 if no sector has been started.
+pub spec fn newest(shape: Geometry, image: [u8]) -> Int {
+  newest_among(shape, image, shape.sector_count)
+}
+
+pub proof fn newest_has_its_header(shape: Geometry, image: [u8]) {
+  spec last = newest(shape, image)
+
+  claim last == -1 or lap_of(shape, sector_of(shape, image, last)) == last / shape.sector_count
+
+  if last >= 0 { turns_share_a_sector(shape, image, last) }
+}
+
+pub spec fn has_released(shape: Geometry, image: [u8], turn: Int) -> Bool {
+  header_state(shape, sector_of(shape, image, turn)) is :next_released(_)
+}
+
+// The queue's first turn, if this is its last.
+pub spec fn first_kept(shape: Geometry, image: [u8], last: Int) -> Int {
+  max(last - shape.sector_count + if has_released(shape, image, last) { 2 } else { 1 }, 0)
+}
+
+// Every report that a chip owes, oldest first.
+pub spec fn all_owed(shape: Geometry, image: [u8]) -> [Owed] {
+  last = newest(shape, image)
+  owed_from(shape, image, first_kept(shape, image, last), sector_header_size, last)
+}
+
+// Each of these turns has its own header.
+pub spec fn has_headers(shape: Geometry, image: [u8], first: Int, last: Int) -> Bool {
+  every turn in first..last + 1 {
+    lap_of(shape, sector_of(shape, image, turn)) == turn / shape.sector_count
+  }
+}
+
+// The header is whole, or is so spoiled that no torn erase could make it whole.
+pub spec fn has_safe_header(shape: Geometry, sector: [u8]) -> Bool {
+  opaque
+
+  claim if result { header_state(shape, sector) is not :other_geometry }
+
+  status = header_of(sector)[layout.sector_status_at]
+  layout.is_spoiled(header_of(sector))
+    or (lap_of(shape, sector) >= 0
+      and (status == erased_byte or status == layout.next_released_status))
+}
+
+// What's true of a chip that was erased once, and has since seen only the queue and power cuts.
+pub spec fn is_sound(shape: Geometry, image: [u8]) -> Bool {
+  last = newest(shape, image)
+  first = first_kept(shape, image, last)
+  image.size == shape.size()
+    and has_headers(shape, image, first, last)
+    and has_sound_records(shape, image, first, last)
+    and every index in 0..shape.sector_count {
+      has_safe_header(shape, sector_of(shape, image, index))
+    }
+}
+
+// Whether a report is the one that a sector holds at its offset, in a record that's marked valid.
+pub spec fn Owed.is_in(self, sector: [u8]) -> Bool {
+  state_at(sector, @offset) is :owed(size)
+    and size == @bytes.size
+    and @end() <= sector.size
+    and @bytes == sector[@offset + record_header_size..@end()]
+}
+
+// Where a sector's first owed report is, and that a scan may go on from its end.
+pub proof fn first_in_sector(sector: [u8], turn: Int, at: Int) {
+  spec owed = owed_in(sector, turn, at)
+
+  require owed.size > 0
+  decreases max(sector.size - at, 0)
+
+  claim owed[0].turn == turn and owed[0].offset >= at and owed[0].is_in(sector)
+  claim owed_in(sector, turn, owed[0].end()) == owed[1..]
+  claim free_from(sector, owed[0].end()) == free_from(sector, at)
+
+  if state_at(sector, at) is not :owed(_) { first_in_sector(sector, turn, record_end(sector, at)) }
+}
+
+// The first owed report of several sectors is the first of one, and those before it owe nothing.
+pub proof fn first_in_turns(shape: Geometry, image: [u8], first: Int, last: Int) {
+  spec owed = owed_from(shape, image, first, sector_header_size, last)
+
+  require owed.size > 0
+  decreases max(last + 1 - first, 0)
+
+  claim first <= owed[0].turn <= last
+  claim owed == owed_from(shape, image, owed[0].turn, sector_header_size, last)
+  claim owed_in(sector_of(shape, image, owed[0].turn), owed[0].turn, sector_header_size).size > 0
+
+  if owed_in(sector_of(shape, image, first), first, sector_header_size).size > 0 {
+    first_in_sector(sector_of(shape, image, first), first, sector_header_size)
+  } else {
+    first_in_turns(shape, image, first + 1, last)
+  }
+}
+
+// Where a chip's oldest report is, and that a scan from its end finds the others.
+pub proof fn locate_oldest(shape: Geometry, image: [u8]) {
+  spec owed = all_owed(shape, image)
+  spec last = newest(shape, image)
+
+  claim if owed.first() is some(oldest) {
+    sector = sector_of(shape, image, oldest.turn)
+    first_kept(shape, image, last) <= oldest.turn <= last
+      and oldest.offset >= sector_header_size
+      and oldest.is_in(sector)
+      and owed_from(shape, image, oldest.turn, oldest.end(), last) == owed[1..]
+      and free_from(sector, oldest.end()) == free_at(sector)
+  }
+
+  if owed.first() is some(oldest) {
+    first_in_turns(shape, image, first_kept(shape, image, last), last)
+    first_in_sector(sector_of(shape, image, oldest.turn), oldest.turn, sector_header_size)
   }
 }

@@ -5,9 +5,10 @@ pub module
 must only panic explicitly
 
 import ./chip
+import ./contents
 import ./flash { Flash }
 import ./layout { record_header_size, sector_header_size }
-import ./ring { Place, Record }
+import ./ring { Place, Record, reads_show }
 
 pub type Chip = chip.Chip
 pub type Tear = chip.Tear
@@ -71,6 +72,18 @@ spec fn Queue.is_using(self, sector: Int) -> Bool {
     and any turn in tail.place.turn..=head.turn { turn % @shape.sector_count == sector }
 }
 
+// Whether what this queue remembers is what a chip with this image holds.
+internal spec fn Queue.matches(self, shape: Geometry, image: [u8]) -> Bool {
+  last = contents.newest(shape, image)
+  owed = contents.all_owed(shape, image)
+  free = contents.free_at(contents.sector_of(shape, image, last))
+  @shape == shape
+    and not @is_interrupted
+    and @owed == owed.size
+    and (if @tail is some(tail) { owed.size > 0 and tail.is_for(owed[0]) })
+    and if @head is some(head) { head.turn == last and head.offset == free } else { last == -1 }
+}
+
 spec fn wrote_nothing() -> Bool { Flash.program never called and Flash.erase never called }
 
 // Scans the chip to find where things stood. A chip with no queue on it gives an empty one.
@@ -80,13 +93,37 @@ pub fn Queue.open() -> Queue fails PowerCut | Unreadable uses Flash {
   claim never uses Flash.erase
   claim terminates
 
-  shape = Flash.geometry()
+  Queue.scan(Flash.geometry())
+}
+
+fn Queue.scan(shape: Geometry) -> Queue {
+  // It finds where things stood, and reports no damage on a sound chip.
+  claim every image: List<u8> {
+    if reads_show(shape, image) {
+      if succeeds {
+        result.matches(shape, image)
+      } else {
+        fails PowerCut(_) or not contents.is_sound(shape, image)
+      }
+    }
+  }
+
   span = ring.find_span(shape) else return Queue { shape }
   ring.check_headers(shape, span)
 
   var cursor = ring.first_place(span.first), tail: Record? = none, owed: Size = 0
   while ring.next_owed(shape, edit cursor, span.last) is some(record) {
     decreases (span.last - cursor.turn, shape.sector_size - cursor.offset)
+    invariant span.first <= cursor.turn
+    invariant every image: List<u8> {
+      if reads_show(shape, image) {
+        all = contents.all_owed(shape, image)
+        owed <= all.size
+          and cursor.owed_until(shape, image, span.last) == all[owed..]
+          and cursor.is_in_step(shape, image)
+          and if tail is some(first) { owed > 0 and first.is_for(all[0]) } else { owed == 0 }
+      }
+    }
 
     tail = tail else record
     owed += 1

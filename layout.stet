@@ -88,6 +88,11 @@ pub spec fn is_torn_from(found: [u8], written: [u8]) -> Bool {
     and every i in 0..written.size { (found[i] & written[i]) == written[i] }
 }
 
+// Whether a sector's header has a 1 that no whole one could. Setting more bits can't undo that.
+pub spec fn is_spoiled(header: [u8; sector_header_size]) -> Bool {
+  (header.load_le32(0) & ~magic) != 0 or (header.load_le64(4) & header.load_le64(12)) != 0
+}
+
 pub proof fn record_header_reads_back(size: u16) {
   claim record_state(record_header(size)) == :half_written(size)
 }

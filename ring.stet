@@ -1,9 +1,9 @@
 // Reads and writes the records on the chip. It keeps no state of its own.
 
 import ./contents {
-  Owed, free_at, free_from, has_sound_records, is_blank, owed_from, reads_show, sector_of, state_at,
+  Owed, free_at, free_from, has_sound_records, is_blank, owed_from, sector_of, state_at,
 }
-import ./flash { Flash, Geometry, erased_byte }
+import ./flash { Flash, Geometry, PowerCut, erased_byte }
 import ./layout { record_header_size, record_status_at, sector_header_size }
 
 // Sectors are used in order, and a turn counts those that were used before. So it names both a
@@ -45,6 +45,17 @@ pub fn Record.end(self) -> Place {
   Place { ..@place, offset: @place.offset + record_header_size + @size }
 }
 
+// Every read goes through here. A claim that names this function still sees its calls when a `with`
+// provides the chip, as in proved.stet, and one that named Flash.read wouldn't.
+fn read_bytes(address: Size, edit into: [u8]) { Flash.read(address, edit into) }
+
+// The image is the chip's size, and every read so far gave what it has there.
+pub spec fn reads_show(shape: Geometry, image: [u8]) -> Bool {
+  image.size == shape.size() and every read_bytes(address, found) returned _ {
+    address + found.size <= image.size and found == image[address..address + found.size]
+  }
+}
+
 // Whether the image has this record, marked valid and not marked delivered.
 pub spec fn Record.is_owed(self, shape: Geometry, image: [u8]) -> Bool {
   @end().offset <= shape.sector_size
@@ -74,7 +85,7 @@ pub fn read_report(shape: Geometry, record: Record) -> List<u8> {
   }
 
   var report = List.filled(record.size, u8(0))
-  Flash.read(record.place.address(shape) + record_header_size, edit report)
+  read_bytes(record.place.address(shape) + record_header_size, edit report)
   report
 }
 
@@ -189,27 +200,55 @@ fn record_state_at(shape: Geometry, place: Place) -> layout.RecordState {
   if place.offset > shape.sector_size - record_header_size { return :blank }
 
   var header = [u8(0); record_header_size]
-  Flash.read(place.address(shape), edit header)
+  read_bytes(place.address(shape), edit header)
   layout.record_state(header)
 }
 
 fn sector_state_of(shape: Geometry, sector: Size) -> layout.SectorState {
   require sector < shape.sector_count
 
+  claim every image: List<u8> {
+    if succeeds and reads_show(shape, image) {
+      result == contents.header_state(shape, sector_of(shape, image, sector))
+    }
+  }
+
   var header = [u8(0); sector_header_size]
-  Flash.read(sector * shape.sector_size, edit header)
+  read_bytes(sector * shape.sector_size, edit header)
   layout.sector_state(shape, header)
 }
 
 // The turns whose sectors make up the queue, including both ends.
 pub data Span { first: Turn, last: Turn } where first <= last
 
+// Whether this is the span that ends at a turn, or is none and the turn is -1.
+spec fn ends_at(span: Span?, shape: Geometry, image: [u8], last: Int) -> Bool {
+  found = span else return last == -1
+  found.last == last and found.first == contents.first_kept(shape, image, last)
+}
+
 // Finds the newest sector by its header, and the oldest by counting back around the ring. A sector
 // that has been released is left out whatever it holds, because a torn erase can set a delivered
 // record's status bit again. Returns none if no sector has been started.
 pub fn find_span(shape: Geometry) -> Span? {
+  claim every image: List<u8> {
+    if reads_show(shape, image) {
+      if succeeds {
+        ends_at(result, shape, image, contents.newest(shape, image))
+      } else {
+        fails PowerCut(_) or not contents.is_sound(shape, image)
+      }
+    }
+  }
+
   var span: Span? = none
   for sector in 0..shape.sector_count {
+    invariant every image: List<u8> {
+      if reads_show(shape, image) {
+        ends_at(span, shape, image, contents.newest_among(shape, image, sector))
+      }
+    }
+
     (lap, sectors_kept) = match sector_state_of(shape, sector) {
       :unused => continue
       :other_geometry => fail Unreadable.other_geometry
@@ -218,6 +257,13 @@ pub fn find_span(shape: Geometry) -> Span? {
     }
 
     turn = Int(lap) * shape.sector_count + sector
+    prove turn % shape.sector_count == sector
+    prove every image: List<u8> {
+      sector_of(shape, image, turn) == sector_of(shape, image, sector)
+    } by {
+      contents.turns_share_a_sector(shape, image, turn)
+    }
+
     if span is some(newest) and newest.last > turn { continue }
     span = Span { first: max(turn + 1 - sectors_kept, 0), last: turn }
   }
@@ -227,7 +273,23 @@ pub fn find_span(shape: Geometry) -> Span? {
 
 // Fails if a sector is missing from the span, since its reports would be lost without a word.
 pub fn check_headers(shape: Geometry, span: Span) {
+  claim every image: List<u8> {
+    if reads_show(shape, image) and not fails PowerCut(_) {
+      succeeds == contents.has_headers(shape, image, span.first, span.last - 1)
+    }
+  }
+
   for turn in span.first..span.last {
+    invariant every image: List<u8> {
+      if reads_show(shape, image) { contents.has_headers(shape, image, span.first, turn - 1) }
+    }
+
+    prove every image: List<u8> {
+      sector_of(shape, image, turn) == sector_of(shape, image, turn % shape.sector_count)
+    } by {
+      contents.turns_share_a_sector(shape, image, turn)
+    }
+
     state = sector_state_of(shape, turn % shape.sector_count)
     if state is :in_use(lap) | :next_released(lap) and lap == turn / shape.sector_count { continue }
     fail Unreadable.damaged_at(Place { turn, offset: 0 }.address(shape))
@@ -261,7 +323,7 @@ pub fn start_turn(shape: Geometry, turn: Turn) {
 // Whether programming this header would leave exactly it on the chip.
 fn can_program(address: Size, header: [u8; sector_header_size]) -> Bool {
   var found = [u8(0); sector_header_size]
-  Flash.read(address, edit found)
+  read_bytes(address, edit found)
   for i, byte in header {
     if (found[i] & byte) != byte { return false }
   }
@@ -288,7 +350,7 @@ pub fn is_blank_from(shape: Geometry, place: Place) -> Bool {
     }
 
     size = min(buffer.size, shape.sector_size - offset)
-    Flash.read(Place { ..place, offset }.address(shape), edit buffer[..size])
+    read_bytes(Place { ..place, offset }.address(shape), edit buffer[..size])
     prove every image: List<u8> {
       if reads_show(shape, image) {
         every at in offset..offset + size {
