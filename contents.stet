@@ -176,6 +176,16 @@ pub spec fn all_owed(shape: Geometry, image: [u8]) -> [Owed] {
   owed_from(shape, image, first_kept(shape, image, last), sector_header_size, last)
 }
 
+// The least id that the next report could get.
+pub spec fn next_id(shape: Geometry, image: [u8]) -> Int {
+  last = newest(shape, image)
+  if last < 0 {
+    0
+  } else {
+    last * shape.sector_size + free_at(sector_of(shape, image, last))
+  }
+}
+
 // Each of these turns has its own header.
 pub spec fn has_headers(shape: Geometry, image: [u8], first: Int, last: Int) -> Bool {
   every turn in first..last + 1 {

@@ -51,15 +51,15 @@ MustReopen is Shown {
 // This only remembers where things stand on the chip. Have one open for each chip, and always call
 // it with that chip as the provider of Flash.
 pub unique type Queue {
-  shape: Geometry,
+  internal readonly shape: Geometry,
   // Where the next record goes if it fits. It's none until a sector has been started.
-  head: Place? = none,
+  internal readonly head: Place? = none,
   // The oldest record that's owed.
-  tail: Record? = none,
+  internal readonly tail: Record? = none,
   // How many reports are waiting to be delivered.
   pub readonly owed: Size = 0,
   // This is set before each write and cleared after it, so a failure leaves it set.
-  is_interrupted: Bool = false,
+  internal readonly is_interrupted: Bool = false,
 }
   where if tail is some(oldest) { head is some(next) and oldest.place.turn <= next.turn },
     if tail is some(oldest) { oldest.end().offset <= shape.sector_size },
@@ -80,8 +80,17 @@ internal spec fn Queue.matches(self, shape: Geometry, image: [u8]) -> Bool {
   @shape == shape
     and not @is_interrupted
     and @owed == owed.size
-    and (if @tail is some(tail) { owed.size > 0 and tail.is_for(owed[0]) })
+    and @starts_like(owed)
     and if @head is some(head) { head.turn == last and head.offset == free } else { last == -1 }
+}
+
+// Whether this queue's oldest report is the first of these, or neither has any.
+spec fn Queue.starts_like(self, owed: [contents.Owed]) -> Bool {
+  if @tail is some(tail) { owed.size > 0 and tail.is_for(owed[0]) } else { owed.size == 0 }
+}
+
+internal spec fn Queue.is_oldest(self, id: Int) -> Bool {
+  @tail is some(tail) and id == tail.place.id(@shape)
 }
 
 spec fn wrote_nothing() -> Bool { Flash.program never called and Flash.erase never called }
@@ -205,6 +214,28 @@ pub fn Queue.mark_delivered(edit self, id: Int) fails NotOldest | PowerCut | Unr
       and id == tail.place.id(old @shape)
       and address == tail.place.address(old @shape) + layout.record_status_at
       and bytes == [layout.delivered_status]
+  }
+
+  claim if not (old self).is_oldest(id) { identical(self, old self) }
+  claim if (old self).is_oldest(id) and not old @is_interrupted {
+    succeeds or fails PowerCut(_) or fails Unreadable(_)
+  }
+
+  // It moves on to the next report that the chip owes, and reports no damage where there's none.
+  claim if (old self).is_oldest(id) and old @tail is some(tail) and old @head is some(head) {
+    every image: List<u8> {
+      if reads_show(old @shape, image) {
+        rest = tail.end().owed_until(old @shape, image, head.turn)
+        if succeeds {
+          @owed == old @owed - 1 and not @is_interrupted and @starts_like(rest)
+        } else {
+          not (fails Unreadable(_)
+            and old @owed == 1 + rest.size
+            and tail.end().is_in_step(old @shape, image)
+            and contents.has_sound_records(old @shape, image, tail.place.turn, head.turn))
+        }
+      }
+    }
   }
 
   claim if fails PowerCut(_) { @is_interrupted }

@@ -5,11 +5,15 @@ import ./chip { Chip }
 import ./contents { Owed }
 import ./flash { Flash, PowerCut }
 import ./flashqueue { Queue, Report }
+import ./layout
 import ./ring
+import ./writes
 
 spec fn owed(chip: Chip) -> [Owed] { contents.all_owed(chip.shape, chip.image) }
 
 spec fn is_sound(chip: Chip) -> Bool { contents.is_sound(chip.shape, chip.image) }
+
+spec fn next_id(chip: Chip) -> Int { contents.next_id(chip.shape, chip.image) }
 
 pub fn open(edit chip: Chip) -> Queue {
   claim chip.image == old chip.image
@@ -44,4 +48,55 @@ pub fn oldest(edit chip: Chip, queue: Queue) -> Report? {
 
   proof contents.locate_oldest(chip.shape, chip.image)
   with Flash = edit chip { queue.oldest() }
+}
+
+pub fn mark_delivered(edit chip: Chip, edit queue: Queue, id: Int) {
+  proved require is_sound(chip), queue.matches(chip.shape, chip.image)
+
+  spec was = owed(old chip)
+  spec is_oldest = was.size > 0 and id == was[0].id(old chip.shape)
+
+  claim is_sound(chip) and next_id(chip) == next_id(old chip)
+
+  // Only the oldest report's id changes the chip. That report goes, unless a cut comes first, and
+  // all the others stay as they were.
+  claim if is_oldest { succeeds or fails PowerCut(_) } else { chip.image == old chip.image }
+  claim if is_oldest {
+    owed(chip) == was[1..] or (fails PowerCut(_) and owed(chip) == was)
+  }
+
+  claim fails PowerCut(_) or queue.matches(chip.shape, chip.image)
+
+  prove is_oldest == queue.is_oldest(id)
+  proof if is_oldest {
+    writes.delivery(chip.shape, chip.image)
+    prove is_marked(queue, chip.image, writes.after_delivery(chip.shape, chip.image))
+  }
+
+  marked: ProofOnly<List<u8>> = proof_only(writes.after_delivery(chip.shape, chip.image))
+  mark_bytes(edit chip, edit queue, id, marked)
+}
+
+// Whether `marked` is `was` with the queue's oldest record changed from valid to delivered.
+spec fn is_marked(queue: Queue, was: [u8], marked: [u8]) -> Bool {
+  tail = queue.tail else return false
+  at = tail.place.address(queue.shape) + layout.record_status_at
+  was.get(at) == layout.valid_status and marked == was.with_item_at(at, layout.delivered_status)
+}
+
+// What `mark_delivered` does to the chip's bytes.
+fn mark_bytes(edit chip: Chip, edit queue: Queue, id: Int, marked: ProofOnly<List<u8>>) {
+  proved require not queue.is_interrupted
+  proved require if queue.is_oldest(id) { is_marked(queue, chip.image, marked) }
+
+  // It reads only after it has written. This meets the condition of the claims in ring.stet.
+  claim every ring.read_bytes(address, found) returned _ {
+    address + found.size <= marked.size and found == marked[address..address + found.size]
+  }
+
+  claim if not (old queue).is_oldest(id) { chip.image == old chip.image }
+  claim if (old queue).is_oldest(id) and not fails PowerCut(_) { chip.image == marked }
+  claim chip.image == marked or chip.image == old chip.image
+
+  with Flash = edit chip { queue.mark_delivered(id) }
 }
