@@ -93,6 +93,11 @@ internal spec fn Queue.is_oldest(self, id: Int) -> Bool {
   @tail is some(tail) and id == tail.place.id(@shape)
 }
 
+// Whether a report fits in the newest sector.
+internal spec fn Queue.fits(self, report_size: Int) -> Bool {
+  @head is some(head) and head.offset + record_header_size + report_size <= @shape.sector_size
+}
+
 spec fn wrote_nothing() -> Bool { Flash.program never called and Flash.erase never called }
 
 // Scans the chip to find where things stood. A chip with no queue on it gives an empty one.

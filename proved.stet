@@ -100,3 +100,29 @@ fn mark_bytes(edit chip: Chip, edit queue: Queue, id: Int, marked: ProofOnly<Lis
 
   with Flash = edit chip { queue.mark_delivered(id) }
 }
+
+// What `append` does to the chip's bytes, if the report fits in the newest sector.
+fn append_to_newest(edit chip: Chip, edit queue: Queue, report: [u8]) -> Int {
+  spec shape = old chip.shape
+  spec head = old queue.head else ring.first_place(0)
+  spec start = contents.start_of(shape, head.turn)
+
+  proved require queue.shape == shape, not queue.is_interrupted, queue.fits(report.size)
+  proved require contents.is_blank(contents.sector_of(shape, chip.image, head.turn), head.offset)
+
+  claim writes.agree_outside(
+    old chip.image,
+    chip.image,
+    start + head.offset,
+    start + shape.sector_size,
+  )
+  claim writes.has_record(contents.sector_of(shape, chip.image, head.turn), head.offset, report)
+    or (fails
+      and writes.has_torn_record(
+        contents.sector_of(shape, chip.image, head.turn),
+        head.offset,
+        report,
+      ))
+
+  with Flash = edit chip { queue.append(report) }
+}

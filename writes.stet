@@ -2,11 +2,11 @@
 // contents.
 
 import ./contents {
-  all_owed, first_kept, free_at, free_from, header_of, is_blank, is_sound, newest, owed_from,
-  owed_in, record_end, sector_of, start_of, state_at,
+  Owed, next_id, all_owed, first_kept, free_at, free_from, header_of, is_blank, is_sound, newest,
+  owed_from, owed_in, record_end, sector_of, start_of, state_at,
 }
 import ./flash { Geometry }
-import ./layout { record_status_at, sector_header_size }
+import ./layout { record_header_size, record_status_at, sector_header_size }
 
 // Whether two runs of bytes are the same size, and agree outside a range.
 pub spec fn agree_outside(was: [u8], now: [u8], start: Int, end: Int) -> Bool {
@@ -204,4 +204,113 @@ pub proof fn delivery(shape: Geometry, was: [u8]) {
   later_records_are_kept(sector_was, sector_now, turn, owed[0].end())
   records_change(shape, was, now, turn)
   prove owed_from(shape, was, first, sector_header_size, turn - 1).size == 0
+}
+
+// Whether the sector has this report in a valid record, and then only erased bytes.
+pub spec fn has_record(sector: [u8], at: Int, report: [u8]) -> Bool {
+  end = at + record_header_size + report.size
+  0 <= at
+    and end <= sector.size
+    and report.size <= u16.max_value()
+    and sector[at..at + record_status_at]
+      == layout.record_header(u16(report.size))[..record_status_at]
+    and sector[at + record_status_at] == layout.valid_status
+    and sector[at + record_header_size..end] == report
+    and is_blank(sector, end)
+}
+
+// Whether it has what a cut may leave of that record before it's marked valid.
+pub spec fn has_torn_record(sector: [u8], at: Int, report: [u8]) -> Bool {
+  end = at + record_header_size + report.size
+  if at < 0 or end > sector.size or report.size > u16.max_value() { return false }
+
+  header = layout.record_header(u16(report.size))
+  found = sector[at..at + record_header_size]
+  (layout.is_torn_from(found, header) and is_blank(sector, at + record_header_size))
+    or (found == header and is_blank(sector, end))
+}
+
+// What a sector owes from an offset on, if a write of this report was begun there.
+pub spec fn added_by(sector: [u8], turn: Int, at: Int, report: [u8]) -> [Owed] {
+  if has_record(sector, at, report) { [Owed { turn, offset: at, bytes: report }] } else { [] }
+}
+
+proof fn last_record(sector: [u8], turn: Int, at: Int, report: [u8]) {
+  require has_record(sector, at, report) or has_torn_record(sector, at, report)
+
+  claim owed_in(sector, turn, at) == added_by(sector, turn, at, report)
+  claim is_blank(sector, free_from(sector, at))
+  claim if has_record(sector, at, report) {
+    free_from(sector, at) == at + record_header_size + report.size
+  }
+
+  size = u16(report.size)
+  found = [sector[at], sector[at + 1], sector[at + 2], sector[at + 3], sector[at + 4]]
+  end = record_end(sector, at)
+  prove state_at(sector, at) == layout.record_state(found)
+  layout.record_header_reads_back(size)
+  if has_record(sector, at, report) {
+    prove state_at(sector, at) == :owed(size)
+  } else {
+    layout.torn_record_header_is_harmless(size, found)
+    prove state_at(sector, at) is not :owed(_)
+  }
+
+  prove is_blank(sector, end)
+  blank_has_no_record(sector, end)
+}
+
+proof fn blank_has_no_record(sector: [u8], at: Int) {
+  require is_blank(sector, at)
+
+  claim state_at(sector, at) is :blank
+}
+
+// A write after a sector's records leaves them as they were.
+proof fn earlier_records_are_kept(was: [u8], now: [u8], turn: Int, at: Int) {
+  spec free = free_from(was, at)
+
+  require agree_outside(was, now, free, was.size)
+  decreases max(was.size - at, 0)
+
+  claim owed_in(now, turn, at) == owed_in(was, turn, at) + owed_in(now, turn, free)
+  claim free_from(now, at) == free_from(now, free)
+
+  if record_end(was, at) != at {
+    prove record_end(was, at) <= free
+    prove state_at(now, at) == state_at(was, at)
+    earlier_records_are_kept(was, now, turn, record_end(was, at))
+  }
+}
+
+// Whether an append left the chip sound, and added just these reports, under ids that are new.
+pub spec fn is_appended(shape: Geometry, was: [u8], now: [u8], added: [Owed]) -> Bool {
+  is_sound(shape, now)
+    and all_owed(shape, now) == all_owed(shape, was) + added
+    and next_id(shape, was) <= next_id(shape, now)
+    and every report in added {
+      next_id(shape, was) <= report.id(shape) < next_id(shape, now)
+    }
+}
+
+// A record, whole or torn, goes after the others in the newest sector.
+pub proof fn record_in_newest(shape: Geometry, was: [u8], now: [u8], report: [u8]) {
+  spec turn = newest(shape, was)
+  spec start = start_of(shape, turn)
+  spec at = free_at(sector_of(shape, was, turn))
+  spec sector = sector_of(shape, now, turn)
+
+  require is_sound(shape, was), turn >= 0
+  require agree_outside(was, now, start + at, start + shape.sector_size)
+  require has_record(sector, at, report) or has_torn_record(sector, at, report)
+
+  claim is_appended(shape, was, now, added_by(sector, turn, at, report))
+  claim newest(shape, now) == turn
+  claim if has_record(sector, at, report) {
+    free_at(sector) == at + record_header_size + report.size
+  }
+
+  last_record(sector, turn, at, report)
+  earlier_records_are_kept(sector_of(shape, was, turn), sector, turn, sector_header_size)
+  records_change(shape, was, now, turn)
 }
