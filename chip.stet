@@ -66,12 +66,7 @@ pub Chip is Flash {
   }
 
   fn program(edit self, address: Size, bytes: [u8]) {
-    // No bit is ever set, and none is cleared that wasn't asked for, even if the power fails.
-    claim @image.size == old @image.size
-    claim every at, held in old @image {
-      wanted = if address <= at < address + bytes.size { held & bytes[at - address] } else { held }
-      if succeeds { @image[at] == wanted } else { is_between(wanted, @image[at], held) }
-    }
+    claim is_programmed(old @image, @image, address, bytes, succeeds)
 
     end = address + bytes.size
     if end > @image.size { panic("a program goes past the end of the chip") }
@@ -85,13 +80,7 @@ pub Chip is Flash {
   }
 
   fn erase(edit self, sector: Size) {
-    // No bit is ever cleared, and none is set outside the sector, even if the power fails.
-    claim @image.size == old @image.size
-    claim every at, held in old @image {
-      is_inside = sector * @shape.sector_size <= at < (sector + 1) * @shape.sector_size
-      wanted = if is_inside { 0xff } else { held }
-      if succeeds { @image[at] == wanted } else { is_between(held, @image[at], wanted) }
-    }
+    claim is_erased(old @shape, old @image, @image, sector, succeeds)
 
     if sector >= @shape.sector_count { panic("an erase is past the end of the chip") }
     start = sector * @shape.sector_size
@@ -104,6 +93,39 @@ pub Chip is Flash {
     }
 
     @image[start..end].fill(erased_byte)
+  }
+}
+
+// No bit is ever set, and none is cleared that wasn't asked for, even if the power fails.
+internal spec fn is_programmed(
+  was: [u8],
+  now: [u8],
+  address: Int,
+  bytes: [u8],
+  is_whole: Bool,
+) -> Bool {
+  opaque
+
+  now.size == was.size and every at, held in was {
+    wanted = if address <= at < address + bytes.size { held & bytes[at - address] } else { held }
+    if is_whole { now[at] == wanted } else { is_between(wanted, now[at], held) }
+  }
+}
+
+// No bit is ever cleared, and none is set outside the sector, even if the power fails.
+internal spec fn is_erased(
+  shape: Geometry,
+  was: [u8],
+  now: [u8],
+  sector: Int,
+  is_whole: Bool,
+) -> Bool {
+  opaque
+
+  now.size == was.size and every at, held in was {
+    is_inside = sector * shape.sector_size <= at < (sector + 1) * shape.sector_size
+    wanted = if is_inside { 0xff } else { held }
+    if is_whole { now[at] == wanted } else { is_between(held, now[at], wanted) }
   }
 }
 

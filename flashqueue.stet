@@ -98,6 +98,11 @@ internal spec fn Queue.fits(self, report_size: Int) -> Bool {
   @head is some(head) and head.offset + record_header_size + report_size <= @shape.sector_size
 }
 
+internal spec fn Queue.turn_for(self, report_size: Int) -> Int {
+  head = @head else return 0
+  if @fits(report_size) { head.turn } else { head.turn + 1 }
+}
+
 spec fn wrote_nothing() -> Bool { Flash.program never called and Flash.erase never called }
 
 // Scans the chip to find where things stood. A chip with no queue on it gives an empty one.
@@ -185,6 +190,11 @@ fn Queue.place_for(self, report_size: Size) -> Place fails Refusal {
   claim if succeeds {
     result.offset + record_header_size + report_size <= @shape.sector_size
       and result.turn / @shape.sector_count <= u32.max_value()
+  }
+
+  claim if succeeds {
+    result.turn == @turn_for(report_size)
+      and if @fits(report_size) { result == @head } else { result.offset == sector_header_size }
   }
 
   if report_size > @max_report_size() { fail :too_large }

@@ -118,3 +118,23 @@ pub proof fn torn_sector_header_is_harmless(
 
   claim sector_state(shape, found) is :unused or found == sector_header(shape, lap)
 }
+
+// Setting bits in a sector's header spoils it, unless it leaves all but the status as it was. So a
+// torn erase can't make a header name another lap, or mend one that's spoiled.
+pub proof fn setting_bits_spoils_a_header(
+  shape: Geometry,
+  was: [u8; sector_header_size],
+  now: [u8; sector_header_size],
+) {
+  require is_torn_from(now, was)
+
+  claim if is_spoiled(was) { is_spoiled(now) }
+  claim if is_spoiled(now) { sector_state(shape, now) is :unused }
+  claim if not is_spoiled(now) and sector_state(shape, was) is :in_use(lap) | :next_released(lap) {
+    sector_state(shape, now) is :in_use(same) | :next_released(same) and same == lap
+  }
+
+  prove (now.load_le32(0) & was.load_le32(0)) == was.load_le32(0)
+  prove (now.load_le64(4) & was.load_le64(4)) == was.load_le64(4)
+  prove (now.load_le64(12) & was.load_le64(12)) == was.load_le64(12)
+}

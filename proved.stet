@@ -7,6 +7,7 @@ import ./flash { Flash, PowerCut }
 import ./flashqueue { Queue, Report }
 import ./layout
 import ./ring
+import ./stages
 import ./writes
 
 spec fn owed(chip: Chip) -> [Owed] { contents.all_owed(chip.shape, chip.image) }
@@ -126,3 +127,53 @@ fn append_to_newest(edit chip: Chip, edit queue: Queue, report: [u8]) -> Int {
 
   with Flash = edit chip { queue.append(report) }
 }
+
+// What `append` does to the chip's bytes, if it has to start a sector.
+fn append_to_new_turn(
+  edit chip: Chip,
+  edit queue: Queue,
+  report: [u8],
+  plan: ProofOnly<stages.Plan>,
+) -> Int {
+  proved require queue.shape == chip.shape, not queue.is_interrupted, not queue.fits(report.size)
+  proved require plan.shape == chip.shape,
+    plan.report == report,
+    plan.turn == queue.turn_for(report.size)
+  proved require plan.starts_from(chip.image)
+  proved require plan.is_at(plan.released, :released)
+
+  // It reads only between the release and the erase. This meets the condition of ring.stet's
+  // claims.
+  claim every ring.read_bytes(address, found) returned _ {
+    address + found.size <= plan.released.size
+      and found == plan.released[address..address + found.size]
+  }
+
+  claim before note_cut(now) { now.image == old chip.image or plan.is_cut(now.image) }
+  claim before note_success(now) { plan.is_at(now.image, :valid) }
+  claim if succeeds { plan.is_at(chip.image, :valid) }
+  claim if fails { chip.image == old chip.image or plan.is_cut(chip.image) }
+
+  proof {
+    stages.may_be_ready(plan)
+    unfold Queue.append
+    unfold ring.start_turn
+    unfold ring.can_program
+    unfold ring.is_blank_from
+    unfold ring.write_record
+  }
+
+  id = with Flash = edit chip { queue.append(report) } catch problem {
+    note_cut(chip)
+    fail problem
+  }
+
+  note_success(chip)
+  id
+}
+
+// These give the rules above something to come before. The prover follows a rule through the real
+// code one call at a time, which is a much shorter search than one for how the whole call ends.
+fn note_cut(_chip: Chip) {}
+
+fn note_success(_chip: Chip) {}

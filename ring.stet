@@ -313,7 +313,7 @@ pub fn start_turn(shape: Geometry, turn: Turn) {
   sector = turn % shape.sector_count
   start = sector * shape.sector_size
   header = layout.sector_header(shape, u32(turn / shape.sector_count))
-  if not (can_program(start, header) and is_blank_from(shape, first_place(turn))) {
+  if not (can_program(shape, turn, header) and is_blank_from(shape, first_place(turn))) {
     Flash.erase(sector)
   }
 
@@ -321,9 +321,15 @@ pub fn start_turn(shape: Geometry, turn: Turn) {
 }
 
 // Whether programming this header would leave exactly it on the chip.
-fn can_program(address: Size, header: [u8; sector_header_size]) -> Bool {
+pub fn can_program(shape: Geometry, turn: Turn, header: [u8; sector_header_size]) -> Bool {
+  claim every image: List<u8> {
+    if succeeds and reads_show(shape, image) {
+      result == layout.is_torn_from(contents.header_of(sector_of(shape, image, turn)), header)
+    }
+  }
+
   var found = [u8(0); sector_header_size]
-  read_bytes(address, edit found)
+  read_bytes(Place { turn, offset: 0 }.address(shape), edit found)
   for i, byte in header {
     if (found[i] & byte) != byte { return false }
   }

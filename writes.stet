@@ -2,10 +2,11 @@
 // contents.
 
 import ./contents {
-  Owed, next_id, all_owed, first_kept, free_at, free_from, header_of, is_blank, is_sound, newest,
-  owed_from, owed_in, record_end, sector_of, start_of, state_at,
+  Owed, has_safe_header, lap_of, turn_in, next_id, all_owed, first_kept, free_at, free_from,
+  header_of, is_blank, is_sound, newest, owed_from, owed_in, record_end, sector_of, start_of,
+  state_at,
 }
-import ./flash { Geometry }
+import ./flash { Geometry, erased_byte }
 import ./layout { record_header_size, record_status_at, sector_header_size }
 
 // Whether two runs of bytes are the same size, and agree outside a range.
@@ -13,7 +14,7 @@ pub spec fn agree_outside(was: [u8], now: [u8], start: Int, end: Int) -> Bool {
   was.size == now.size and every at in 0..was.size { start <= at < end or now[at] == was[at] }
 }
 
-spec fn changes_only(shape: Geometry, was: [u8], now: [u8], turn: Int) -> Bool {
+pub spec fn changes_only(shape: Geometry, was: [u8], now: [u8], turn: Int) -> Bool {
   start = start_of(shape, turn)
   turn >= 0
     and was.size == shape.size()
@@ -107,11 +108,10 @@ proof fn records_change(shape: Geometry, was: [u8], now: [u8], turn: Int) {
 
   prove contents.header_state(shape, sector)
     == contents.header_state(shape, sector_of(shape, was, turn))
-  prove contents.has_safe_header(shape, sector)
-    == contents.has_safe_header(shape, sector_of(shape, was, turn))
+  prove has_safe_header(shape, sector) == has_safe_header(shape, sector_of(shape, was, turn))
   sectors_are_kept(shape, was, now, turn)
   prove every index in 0..shape.sector_count {
-    contents.turn_in(shape, now, index) == contents.turn_in(shape, was, index)
+    turn_in(shape, now, index) == turn_in(shape, was, index)
   }
 
   prove newest(shape, now) == last
@@ -156,7 +156,7 @@ proof fn delivery_in_sector(was: [u8], now: [u8], turn: Int, at: Int) {
   }
 }
 
-pub spec fn status_address(shape: Geometry, report: contents.Owed) -> Int {
+pub spec fn status_address(shape: Geometry, report: Owed) -> Int {
   start_of(shape, report.turn) + report.offset + record_status_at
 }
 
@@ -313,4 +313,189 @@ pub proof fn record_in_newest(shape: Geometry, was: [u8], now: [u8], report: [u8
   last_record(sector, turn, at, report)
   earlier_records_are_kept(sector_of(shape, was, turn), sector, turn, sector_header_size)
   records_change(shape, was, now, turn)
+}
+
+pub spec fn release_address(shape: Geometry, turn: Int) -> Int {
+  start_of(shape, turn) + layout.sector_status_at
+}
+
+// The image once the sector for the next turn has been released. On the first lap, none needs to
+// be.
+pub spec fn after_release(shape: Geometry, image: [u8]) -> [u8] {
+  opaque
+
+  claim result.size == image.size
+
+  last = newest(shape, image)
+  at = release_address(shape, last)
+  if last + 1 < shape.sector_count or at < 0 or at >= image.size { return image }
+  image.with_item_at(at, layout.next_released_status)
+}
+
+// Whether `now` is `was` with the sector for this turn released.
+pub spec fn is_released(shape: Geometry, was: [u8], now: [u8], turn: Int) -> Bool {
+  if turn < shape.sector_count { return now == was }
+
+  at = release_address(shape, turn - 1)
+  (was.get(at) == erased_byte or was.get(at) == layout.next_released_status)
+    and now == was.with_item_at(at, layout.next_released_status)
+}
+
+// Whether a scan leaves out the sector that the next turn will use.
+pub spec fn has_spare(shape: Geometry, image: [u8]) -> Bool {
+  last = newest(shape, image)
+  first_kept(shape, image, last) == max(last + 2 - shape.sector_count, 0)
+}
+
+// Releasing a sector that owes nothing loses nothing.
+pub proof fn release(shape: Geometry, was: [u8]) {
+  spec now = after_release(shape, was)
+  spec last = newest(shape, was)
+  spec owed = all_owed(shape, was)
+
+  require is_sound(shape, was), owed.size == 0 or owed[0].turn > last + 1 - shape.sector_count
+
+  claim is_released(shape, was, now, last + 1)
+  claim is_appended(shape, was, now, []) and newest(shape, now) == last and has_spare(shape, now)
+
+  if last + 1 < shape.sector_count {
+    prove now == was
+    return
+  }
+
+  first = first_kept(shape, was, last)
+  kept = last + 2 - shape.sector_count
+  (sector_was, sector_now) = (sector_of(shape, was, last), sector_of(shape, now, last))
+  contents.turns_share_a_sector(shape, was, last)
+  prove has_safe_header(shape, sector_was) and lap_of(shape, sector_was) >= 0
+  prove now == was.with_item_at(release_address(shape, last), layout.next_released_status)
+  prove sector_now == sector_was.with_item_at(layout.sector_status_at, layout.next_released_status)
+  released_header(shape, sector_was, sector_now)
+  sectors_are_kept(shape, was, now, last)
+  prove every index in 0..shape.sector_count {
+    turn_in(shape, now, index) == turn_in(shape, was, index)
+  }
+
+  prove newest(shape, now) == last
+  prove first_kept(shape, now, last) == kept
+  later_records_are_kept(sector_was, sector_now, last, sector_header_size)
+  turns_are_kept(shape, was, now, last, kept, last - 1)
+  prove is_blank(sector_now, free_at(sector_now))
+  prove is_sound(shape, now)
+  if owed.size > 0 {
+    contents.first_in_turns(shape, was, first, last)
+    owed_splits(shape, was, kept, owed[0].turn, last)
+  }
+
+  owed_splits(shape, was, first, kept, last)
+  prove owed == owed_from(shape, was, kept, sector_header_size, last)
+  owed_splits(shape, was, kept, last, last)
+  owed_splits(shape, now, kept, last, last)
+}
+
+proof fn released_header(shape: Geometry, was: [u8], now: [u8]) {
+  require was.size == shape.sector_size, has_safe_header(shape, was), lap_of(shape, was) >= 0
+  require now == was.with_item_at(layout.sector_status_at, layout.next_released_status)
+
+  spec status = was[layout.sector_status_at]
+
+  claim status == erased_byte or status == layout.next_released_status
+  claim lap_of(shape, now) == lap_of(shape, was) and has_safe_header(shape, now)
+  claim contents.header_state(shape, now) is :next_released(_)
+
+  layout.setting_bits_spoils_a_header(shape, header_of(was), header_of(was))
+}
+
+// Whether a sector is as a torn erase, or a torn write of this lap's header, may leave it.
+pub spec fn is_half_started(shape: Geometry, was: [u8], now: [u8], lap: u32) -> Bool {
+  layout.is_torn_from(header_of(now), header_of(was))
+    or (layout.is_torn_from(header_of(now), layout.sector_header(shape, lap))
+      and header_of(now) != layout.sector_header(shape, lap))
+}
+
+proof fn half_started_header(shape: Geometry, was: [u8], now: [u8], lap: u32) {
+  require has_safe_header(shape, was), is_half_started(shape, was, now, lap)
+
+  claim has_safe_header(shape, now)
+  claim lap_of(shape, now) <= lap_of(shape, was)
+
+  if layout.is_torn_from(header_of(now), header_of(was)) {
+    layout.setting_bits_spoils_a_header(shape, header_of(was), header_of(now))
+  } else {
+    layout.sector_header_reads_back(shape, lap)
+    layout.torn_sector_header_is_harmless(shape, lap, header_of(now))
+    layout.setting_bits_spoils_a_header(shape, layout.sector_header(shape, lap), header_of(now))
+  }
+}
+
+// Until its new header is whole, nothing that's done to the spare sector shows.
+pub proof fn half_started_turn(shape: Geometry, was: [u8], now: [u8], lap: u32) {
+  spec last = newest(shape, was)
+  spec turn = last + 1
+
+  require is_sound(shape, was), has_spare(shape, was), changes_only(shape, was, now, turn)
+  require is_half_started(shape, sector_of(shape, was, turn), sector_of(shape, now, turn), lap)
+
+  claim is_appended(shape, was, now, [])
+
+  first = first_kept(shape, was, last)
+  sectors_are_kept(shape, was, now, turn)
+  half_started_header(shape, sector_of(shape, was, turn), sector_of(shape, now, turn), lap)
+  turns_are_kept(shape, was, now, turn, first, last)
+  prove every index in 0..shape.sector_count {
+    turn_in(shape, now, index) <= turn_in(shape, was, index)
+  }
+
+  is_newest(shape, now, last)
+  prove first_kept(shape, now, last) == first
+}
+
+// A turn is the newest if it has its header, and no sector names a later one.
+proof fn is_newest(shape: Geometry, image: [u8], turn: Int) {
+  require turn == -1
+    or (turn >= 0 and lap_of(shape, sector_of(shape, image, turn)) == turn / shape.sector_count)
+  require every index in 0..shape.sector_count { turn_in(shape, image, index) <= turn }
+
+  claim newest(shape, image) == turn
+
+  if turn >= 0 {
+    contents.turns_share_a_sector(shape, image, turn)
+    prove turn_in(shape, image, turn % shape.sector_count) == turn
+  }
+}
+
+// A record, whole or torn, is the first in a sector that has just been started.
+pub proof fn record_in_new_turn(shape: Geometry, was: [u8], now: [u8], lap: u32, report: [u8]) {
+  spec last = newest(shape, was)
+  spec turn = last + 1
+  spec sector = sector_of(shape, now, turn)
+  spec at = sector_header_size
+
+  require is_sound(shape, was), has_spare(shape, was), changes_only(shape, was, now, turn)
+  require lap == turn / shape.sector_count, header_of(sector) == layout.sector_header(shape, lap)
+  require has_record(sector, at, report) or has_torn_record(sector, at, report)
+
+  claim is_appended(shape, was, now, added_by(sector, turn, at, report))
+  claim newest(shape, now) == turn
+  claim if has_record(sector, at, report) {
+    free_at(sector) == at + record_header_size + report.size
+  }
+
+  first = first_kept(shape, was, last)
+  layout.sector_header_reads_back(shape, lap)
+  prove contents.header_state(shape, sector) == :in_use(lap)
+  prove has_safe_header(shape, sector)
+  sectors_are_kept(shape, was, now, turn)
+  prove turn_in(shape, now, turn % shape.sector_count) == turn
+  prove every index in 0..shape.sector_count {
+    index == turn % shape.sector_count or turn_in(shape, now, index) == turn_in(shape, was, index)
+  }
+
+  is_newest(shape, now, turn)
+  prove first_kept(shape, now, turn) == first
+  turns_are_kept(shape, was, now, turn, first, last)
+  last_record(sector, turn, at, report)
+  prove is_sound(shape, now)
+  owed_splits(shape, now, first, turn, turn)
+  prove next_id(shape, was) <= turn * shape.sector_size
 }
