@@ -3,7 +3,10 @@
 import ./flash { Geometry, erased_byte }
 import ./layout { RecordState, SectorState, record_header_size, sector_header_size }
 
+// The address of a turn's sector. It's opaque because its product slows the proofs about `append`.
 pub spec fn start_of(shape: Geometry, turn: Int) -> Int {
+  opaque
+
   turn % shape.sector_count * shape.sector_size
 }
 
@@ -126,6 +129,23 @@ pub spec fn header_state(shape: Geometry, sector: [u8]) -> SectorState {
   opaque
 
   layout.sector_state(shape, header_of(sector))
+}
+
+pub spec fn is_header_for(bytes: [u8], shape: Geometry, turn: Int) -> Bool {
+  opaque
+
+  lap = turn / shape.sector_count
+  0 <= lap <= u32.max_value() and bytes == layout.sector_header(shape, u32(lap))
+}
+
+// Whether a sector has nothing in it but some or all of this turn's header.
+pub spec fn is_ready_for(sector: [u8], shape: Geometry, turn: Int) -> Bool {
+  opaque
+
+  lap = turn / shape.sector_count
+  0 <= lap <= u32.max_value()
+    and layout.is_torn_from(header_of(sector), layout.sector_header(shape, u32(lap)))
+    and is_blank(sector, sector_header_size)
 }
 
 // The lap that a sector's header names, or -1.
@@ -274,5 +294,55 @@ pub proof fn locate_oldest(shape: Geometry, image: [u8]) {
   if owed.first() is some(oldest) {
     first_in_turns(shape, image, first_kept(shape, image, last), last)
     first_in_sector(sector_of(shape, image, oldest.turn), oldest.turn, sector_header_size)
+  }
+}
+
+// Whether these reports have ids that grow, from `low` up to but not including `high`.
+pub spec fn ids_grow(shape: Geometry, owed: [Owed], low: Int, high: Int) -> Bool {
+  (every report in owed { low <= report.id(shape) < high })
+    and every i in 1..owed.size { owed[i - 1].id(shape) < owed[i].id(shape) }
+}
+
+proof fn order_in_sector(sector: [u8], turn: Int, at: Int) {
+  spec owed = owed_in(sector, turn, at)
+
+  decreases max(sector.size - at, 0)
+
+  claim every report in owed {
+    report.turn == turn and at <= report.offset < free_from(sector, at)
+  }
+
+  claim every i in 1..owed.size { owed[i - 1].offset < owed[i].offset }
+
+  if record_end(sector, at) != at { order_in_sector(sector, turn, record_end(sector, at)) }
+}
+
+proof fn order_in_turns(shape: Geometry, image: [u8], first: Int, last: Int) {
+  spec owed = owed_from(shape, image, first, sector_header_size, last)
+  spec high = last * shape.sector_size + free_at(sector_of(shape, image, last))
+
+  decreases max(last + 1 - first, 0)
+
+  claim every report in owed { first <= report.turn <= last }
+  claim ids_grow(shape, owed, first * shape.sector_size, high)
+
+  if first <= last {
+    order_in_sector(sector_of(shape, image, first), first, sector_header_size)
+    order_in_turns(shape, image, first + 1, last)
+    prove first == last or (first + 1) * shape.sector_size <= last * shape.sector_size
+  }
+}
+
+// A chip's reports are in the order of their ids, which are all less than the next one.
+pub proof fn order_on_chip(shape: Geometry, image: [u8]) {
+  spec owed = all_owed(shape, image)
+  spec last = newest(shape, image)
+
+  claim ids_grow(shape, owed, 0, next_id(shape, image))
+  claim every report in owed { owed[0].turn <= report.turn <= last }
+
+  if owed.size > 0 {
+    first_in_turns(shape, image, first_kept(shape, image, last), last)
+    order_in_turns(shape, image, owed[0].turn, last)
   }
 }

@@ -115,7 +115,7 @@ pub fn Queue.open() -> Queue fails PowerCut | Unreadable uses Flash {
   Queue.scan(Flash.geometry())
 }
 
-fn Queue.scan(shape: Geometry) -> Queue {
+internal fn Queue.scan(shape: Geometry) -> Queue {
   // It finds where things stood, and reports no damage on a sound chip.
   claim every image: List<u8> {
     if reads_show(shape, image) {
@@ -170,6 +170,24 @@ pub fn Queue.append(edit self, report: [u8]) -> Int fails Refusal | PowerCut | M
   claim if fails PowerCut(_) { @is_interrupted }
   claim if old @is_interrupted { fails MustReopen(_) and wrote_nothing() and @is_interrupted }
 
+  // If there's a place for the report, only a cut can stop it, and the queue moves on past it.
+  claim if not old @is_interrupted and (old self).place_for(report.size) returns place {
+    fails PowerCut(_)
+      or (succeeds
+        and result == place.id(@shape)
+        and not @is_interrupted
+        and @owed == old @owed + 1
+        and @head is some(head)
+        and head.turn == place.turn
+        and head.offset == place.offset + record_header_size + report.size
+        and @tail is some(tail)
+        and if old @tail is some(was) {
+          tail == was
+        } else {
+          tail.place == place and tail.size == report.size
+        })
+  }
+
   if @is_interrupted { fail MustReopen {} }
   place = @place_for(report.size)
 
@@ -186,7 +204,7 @@ pub fn Queue.append(edit self, report: [u8]) -> Int fails Refusal | PowerCut | M
 }
 
 // Returns where a report of this size would go.
-fn Queue.place_for(self, report_size: Size) -> Place fails Refusal {
+internal fn Queue.place_for(self, report_size: Size) -> Place fails Refusal {
   claim if succeeds {
     result.offset + record_header_size + report_size <= @shape.sector_size
       and result.turn / @shape.sector_count <= u32.max_value()
@@ -196,6 +214,8 @@ fn Queue.place_for(self, report_size: Size) -> Place fails Refusal {
     result.turn == @turn_for(report_size)
       and if @fits(report_size) { result == @head } else { result.offset == sector_header_size }
   }
+
+  claim if succeeds and @tail is some(tail) { result.turn < tail.place.turn + @shape.sector_count }
 
   if report_size > @max_report_size() { fail :too_large }
 

@@ -1,13 +1,15 @@
-// The queue's main rules, proved of the real calls on the simulated chip, wherever its power is
-// cut.
+// The queue's main rules, proved of its real calls on the simulated chip. The chip may have any
+// outage staged, so they hold wherever the power is cut, and whichever bits the cut tears.
+//
+// Some claims begin with a fact about calls, such as `Queue.append called`. Keep those, since the
+// prover only reliably uses a helper's claims about calls to prove another such claim.
 
+import ./calls
 import ./chip { Chip }
 import ./contents { Owed }
 import ./flash { Flash, PowerCut }
-import ./flashqueue { Queue, Report }
-import ./layout
+import ./flashqueue { Queue, Refusal, Report }
 import ./ring
-import ./stages
 import ./writes
 
 spec fn owed(chip: Chip) -> [Owed] { contents.all_owed(chip.shape, chip.image) }
@@ -19,17 +21,13 @@ spec fn next_id(chip: Chip) -> Int { contents.next_id(chip.shape, chip.image) }
 pub fn open(edit chip: Chip) -> Queue {
   claim chip.image == old chip.image
 
-  // This meets the condition of the claims in ring.stet.
-  claim every ring.read_bytes(address, found) returned _ {
-    address + found.size <= old chip.image.size
-      and found == (old chip.image)[address..address + found.size]
-  }
-
   // The queue learns what the chip holds, and only a power cut keeps it from opening a sound chip.
-  claim if succeeds { result.matches(chip.shape, chip.image) }
-  claim if is_sound(chip) { succeeds or fails PowerCut(_) }
+  claim ring.reads_show(old chip.shape, old chip.image)
+    and if succeeds { result.matches(chip.shape, chip.image) }
+  claim ring.reads_show(old chip.shape, old chip.image)
+    and if is_sound(chip) { succeeds or fails PowerCut(_) }
 
-  with Flash = edit chip { Queue.open() }
+  calls.open(edit chip)
 }
 
 pub fn oldest(edit chip: Chip, queue: Queue) -> Report? {
@@ -51,6 +49,10 @@ pub fn oldest(edit chip: Chip, queue: Queue) -> Report? {
   with Flash = edit chip { queue.oldest() }
 }
 
+spec fn read_after_marking(was: Chip) -> Bool {
+  ring.reads_show(was.shape, writes.after_delivery(was.shape, was.image))
+}
+
 pub fn mark_delivered(edit chip: Chip, edit queue: Queue, id: Int) {
   proved require is_sound(chip), queue.matches(chip.shape, chip.image)
 
@@ -61,119 +63,61 @@ pub fn mark_delivered(edit chip: Chip, edit queue: Queue, id: Int) {
 
   // Only the oldest report's id changes the chip. That report goes, unless a cut comes first, and
   // all the others stay as they were.
-  claim if is_oldest { succeeds or fails PowerCut(_) } else { chip.image == old chip.image }
+  claim read_after_marking(old chip)
+    and if is_oldest { succeeds or fails PowerCut(_) } else { chip.image == old chip.image }
   claim if is_oldest {
     owed(chip) == was[1..] or (fails PowerCut(_) and owed(chip) == was)
   }
 
-  claim fails PowerCut(_) or queue.matches(chip.shape, chip.image)
+  claim read_after_marking(old chip)
+    and (fails PowerCut(_) or queue.matches(chip.shape, chip.image))
 
   prove is_oldest == queue.is_oldest(id)
+  marked: ProofOnly<List<u8>> = proof_only(writes.after_delivery(chip.shape, chip.image))
   proof if is_oldest {
     writes.delivery(chip.shape, chip.image)
-    prove is_marked(queue, chip.image, writes.after_delivery(chip.shape, chip.image))
+    prove calls.is_marked(queue, chip.image, marked)
   }
 
-  marked: ProofOnly<List<u8>> = proof_only(writes.after_delivery(chip.shape, chip.image))
-  mark_bytes(edit chip, edit queue, id, marked)
+  calls.mark_delivered(edit chip, edit queue, id, marked)
 }
 
-// Whether `marked` is `was` with the queue's oldest record changed from valid to delivered.
-spec fn is_marked(queue: Queue, was: [u8], marked: [u8]) -> Bool {
-  tail = queue.tail else return false
-  at = tail.place.address(queue.shape) + layout.record_status_at
-  was.get(at) == layout.valid_status and marked == was.with_item_at(at, layout.delivered_status)
+// Whether a chip owes what it did before and then this report, under an id that's never been used.
+spec fn has_added(was: Chip, now: Chip, bytes: [u8]) -> Bool {
+  owed(now).last() is some(added)
+    and owed(now) == owed(was) + [added]
+    and added.bytes == bytes
+    and next_id(was) <= added.id(now.shape) < next_id(now)
 }
 
-// What `mark_delivered` does to the chip's bytes.
-fn mark_bytes(edit chip: Chip, edit queue: Queue, id: Int, marked: ProofOnly<List<u8>>) {
-  proved require not queue.is_interrupted
-  proved require if queue.is_oldest(id) { is_marked(queue, chip.image, marked) }
+pub fn append(edit chip: Chip, edit queue: Queue, report: [u8]) -> Int {
+  proved require is_sound(chip), queue.matches(chip.shape, chip.image)
 
-  // It reads only after it has written. This meets the condition of the claims in ring.stet.
-  claim every ring.read_bytes(address, found) returned _ {
-    address + found.size <= marked.size and found == marked[address..address + found.size]
-  }
-
-  claim if not (old queue).is_oldest(id) { chip.image == old chip.image }
-  claim if (old queue).is_oldest(id) and not fails PowerCut(_) { chip.image == marked }
-  claim chip.image == marked or chip.image == old chip.image
-
-  with Flash = edit chip { queue.mark_delivered(id) }
-}
-
-// What `append` does to the chip's bytes, if the report fits in the newest sector.
-fn append_to_newest(edit chip: Chip, edit queue: Queue, report: [u8]) -> Int {
   spec shape = old chip.shape
-  spec head = old queue.head else ring.first_place(0)
-  spec start = contents.start_of(shape, head.turn)
+  spec was = owed(old chip)
 
-  proved require queue.shape == shape, not queue.is_interrupted, queue.fits(report.size)
-  proved require contents.is_blank(contents.sector_of(shape, chip.image, head.turn), head.offset)
+  claim Queue.append called and is_sound(chip) and next_id(old chip) <= next_id(chip)
 
-  claim writes.agree_outside(
-    old chip.image,
-    chip.image,
-    start + head.offset,
-    start + shape.sector_size,
-  )
-  claim writes.has_record(contents.sector_of(shape, chip.image, head.turn), head.offset, report)
-    or (fails
-      and writes.has_torn_record(
-        contents.sector_of(shape, chip.image, head.turn),
-        head.offset,
-        report,
-      ))
+  // An accepted report goes after the others. After a cut, it's there whole or not at all.
+  claim Queue.append called
+    and if succeeds {
+      has_added(old chip, chip, report) and result == owed(chip)[was.size].id(shape)
+    } else if fails PowerCut(_) {
+      has_added(old chip, chip, report) or owed(chip) == was
+    } else {
+      fails Refusal(_) and chip.image == old chip.image
+    }
 
-  with Flash = edit chip { queue.append(report) }
+  claim Queue.append called and (fails PowerCut(_) or queue.matches(chip.shape, chip.image))
+
+  // Each of these three cases just calls `queue.append(report)`.
+  place = queue.place_for(report.size) catch _ {
+    return calls.append_refused(edit chip, edit queue, report)
+  }
+
+  if place.turn == queue.head?.turn {
+    calls.append_to_newest(edit chip, edit queue, report, place)
+  } else {
+    calls.append_to_new_turn(edit chip, edit queue, report, place)
+  }
 }
-
-// What `append` does to the chip's bytes, if it has to start a sector.
-fn append_to_new_turn(
-  edit chip: Chip,
-  edit queue: Queue,
-  report: [u8],
-  plan: ProofOnly<stages.Plan>,
-) -> Int {
-  proved require queue.shape == chip.shape, not queue.is_interrupted, not queue.fits(report.size)
-  proved require plan.shape == chip.shape,
-    plan.report == report,
-    plan.turn == queue.turn_for(report.size)
-  proved require plan.starts_from(chip.image)
-  proved require plan.is_at(plan.released, :released)
-
-  // It reads only between the release and the erase. This meets the condition of ring.stet's
-  // claims.
-  claim every ring.read_bytes(address, found) returned _ {
-    address + found.size <= plan.released.size
-      and found == plan.released[address..address + found.size]
-  }
-
-  claim before note_cut(now) { now.image == old chip.image or plan.is_cut(now.image) }
-  claim before note_success(now) { plan.is_at(now.image, :valid) }
-  claim if succeeds { plan.is_at(chip.image, :valid) }
-  claim if fails { chip.image == old chip.image or plan.is_cut(chip.image) }
-
-  proof {
-    stages.may_be_ready(plan)
-    unfold Queue.append
-    unfold ring.start_turn
-    unfold ring.can_program
-    unfold ring.is_blank_from
-    unfold ring.write_record
-  }
-
-  id = with Flash = edit chip { queue.append(report) } catch problem {
-    note_cut(chip)
-    fail problem
-  }
-
-  note_success(chip)
-  id
-}
-
-// These give the rules above something to come before. The prover follows a rule through the real
-// code one call at a time, which is a much shorter search than one for how the whole call ends.
-fn note_cut(_chip: Chip) {}
-
-fn note_success(_chip: Chip) {}

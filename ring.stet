@@ -34,6 +34,8 @@ pub Unreadable is Shown {
 pub fn first_place(turn: Turn) -> Place { Place { turn, offset: sector_header_size } }
 
 pub fn Place.address(self, shape: Geometry) -> Address {
+  claim result == contents.start_of(shape, @turn) + @offset
+
   @turn % shape.sector_count * shape.sector_size + @offset
 }
 
@@ -47,7 +49,7 @@ pub fn Record.end(self) -> Place {
 
 // Every read goes through here. A claim that names this function still sees its calls when a `with`
 // provides the chip, as in proved.stet, and one that named Flash.read wouldn't.
-fn read_bytes(address: Size, edit into: [u8]) { Flash.read(address, edit into) }
+pub fn read_bytes(address: Size, edit into: [u8]) { Flash.read(address, edit into) }
 
 // The image is the chip's size, and every read so far gave what it has there.
 pub spec fn reads_show(shape: Geometry, image: [u8]) -> Bool {
@@ -190,7 +192,7 @@ pub fn next_owed(shape: Geometry, edit cursor: Place, last_turn: Turn) -> Record
   }
 }
 
-fn record_state_at(shape: Geometry, place: Place) -> layout.RecordState {
+pub fn record_state_at(shape: Geometry, place: Place) -> layout.RecordState {
   claim every image: List<u8> {
     if succeeds and reads_show(shape, image) {
       result == state_at(sector_of(shape, image, place.turn), place.offset)
@@ -204,7 +206,7 @@ fn record_state_at(shape: Geometry, place: Place) -> layout.RecordState {
   layout.record_state(header)
 }
 
-fn sector_state_of(shape: Geometry, sector: Size) -> layout.SectorState {
+pub fn sector_state_of(shape: Geometry, sector: Size) -> layout.SectorState {
   require sector < shape.sector_count
 
   claim every image: List<u8> {
@@ -310,21 +312,19 @@ pub fn start_turn(shape: Geometry, turn: Turn) {
     Flash.program(status.address(shape), [layout.next_released_status])
   }
 
-  sector = turn % shape.sector_count
-  start = sector * shape.sector_size
   header = layout.sector_header(shape, u32(turn / shape.sector_count))
-  if not (can_program(shape, turn, header) and is_blank_from(shape, first_place(turn))) {
-    Flash.erase(sector)
-  }
-
-  Flash.program(start, header)
+  if not is_ready(shape, turn, header) { Flash.erase(turn % shape.sector_count) }
+  Flash.program(Place { turn, offset: 0 }.address(shape), header)
 }
 
-// Whether programming this header would leave exactly it on the chip.
-pub fn can_program(shape: Geometry, turn: Turn, header: [u8; sector_header_size]) -> Bool {
+// Whether programming this turn's header would leave exactly it in the sector, and nothing else.
+pub fn is_ready(shape: Geometry, turn: Turn, header: [u8; sector_header_size]) -> Bool {
+  proved require contents.is_header_for(header, shape, turn)
+
+  claim contents.is_header_for(header, shape, turn)
   claim every image: List<u8> {
     if succeeds and reads_show(shape, image) {
-      result == layout.is_torn_from(contents.header_of(sector_of(shape, image, turn)), header)
+      result == contents.is_ready_for(sector_of(shape, image, turn), shape, turn)
     }
   }
 
@@ -334,7 +334,7 @@ pub fn can_program(shape: Geometry, turn: Turn, header: [u8; sector_header_size]
     if (found[i] & byte) != byte { return false }
   }
 
-  true
+  is_blank_from(shape, first_place(turn))
 }
 
 // Whether the sector is erased from this place to its end.

@@ -30,7 +30,9 @@ spec fn Plan.is_possible(self) -> Bool {
 pub spec fn Plan.is_at(self, image: [u8], stage: Stage) -> Bool {
   opaque
 
-  claim if result { @is_possible() and @turn >= 0 }
+  claim if result {
+    @is_possible() and @turn >= 0 and @released.size == @shape.size()
+  }
 
   sector = sector_of(@shape, image, @turn)
   header = layout.sector_header(@shape, @lap)
@@ -88,8 +90,7 @@ pub proof fn may_be_ready(plan: Plan) {
   spec sector = sector_of(plan.shape, plan.released, plan.turn)
 
   claim plan.is_cut(plan.released)
-  claim if layout.is_torn_from(header_of(sector), layout.sector_header(plan.shape, plan.lap))
-      and is_blank(sector, sector_header_size) {
+  claim if contents.is_ready_for(sector, plan.shape, plan.turn) {
     plan.is_at(plan.released, :ready)
   }
 }
@@ -153,7 +154,7 @@ pub proof fn writing_the_header(
 
   require plan.is_at(was, :ready), is_programmed(was, now, at, bytes, is_whole)
   require at == start_of(plan.shape, plan.turn)
-  require bytes == layout.sector_header(plan.shape, plan.lap)
+  require contents.is_header_for(bytes, plan.shape, plan.turn)
 
   claim if is_whole { plan.is_at(now, :started) } else { plan.is_cut(now) }
 
@@ -231,4 +232,33 @@ pub proof fn marking_it_valid(
   claim if is_whole { plan.is_at(now, :valid) } else { plan.is_cut(now) }
 
   programming(plan, was, now, sector_header_size + record_status_at, bytes, is_whole)
+}
+
+// What the last stage means for the chip's reports, and what a cut does.
+pub proof fn outcome(plan: Plan, was: [u8], now: [u8]) {
+  spec shape = plan.shape
+  spec owed = contents.all_owed(shape, was)
+  spec report = contents.Owed { turn: plan.turn, offset: sector_header_size, bytes: plan.report }
+
+  require contents.is_sound(shape, was), plan.turn == contents.newest(shape, was) + 1
+  require owed.size == 0 or owed[0].turn > plan.turn - shape.sector_count
+  require plan.released == writes.after_release(shape, was), plan.is_at(plan.released, :released)
+
+  claim if plan.is_at(now, :valid) { writes.is_outcome(shape, was, now, report, true) }
+  claim if plan.is_cut(now) { writes.is_outcome(shape, was, now, report, false) }
+
+  writes.release(shape, was)
+  (sector_was, sector_now) =
+    (sector_of(shape, plan.released, plan.turn), sector_of(shape, now, plan.turn))
+  if plan.is_at(now, :valid) {
+    writes.record_in_new_turn(shape, plan.released, now, plan.lap, plan.report)
+  }
+
+  if plan.is_cut(now) {
+    if writes.is_half_started(shape, sector_was, sector_now, plan.lap) {
+      writes.half_started_turn(shape, plan.released, now, plan.lap)
+    } else {
+      writes.record_in_new_turn(shape, plan.released, now, plan.lap, plan.report)
+    }
+  }
 }

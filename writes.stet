@@ -499,3 +499,17 @@ pub proof fn record_in_new_turn(shape: Geometry, was: [u8], now: [u8], lap: u32,
   owed_splits(shape, now, first, turn, turn)
   prove next_id(shape, was) <= turn * shape.sector_size
 }
+
+// Whether an append added this report and ended just after it, or else was cut and added nothing.
+pub spec fn is_outcome(
+  shape: Geometry,
+  was: [u8],
+  now: [u8],
+  report: Owed,
+  is_accepted: Bool,
+) -> Bool {
+  (is_appended(shape, was, now, [report])
+      and newest(shape, now) == report.turn
+      and free_at(sector_of(shape, now, report.turn)) == report.end())
+    or (not is_accepted and is_appended(shape, was, now, []))
+}
