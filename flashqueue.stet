@@ -170,6 +170,13 @@ pub fn Queue.append(edit self, report: [u8]) -> Int fails Refusal | PowerCut | M
   claim if fails PowerCut(_) { @is_interrupted }
   claim if old @is_interrupted { fails MustReopen(_) and wrote_nothing() and @is_interrupted }
 
+  // Each refusal has its reason.
+  claim if fails Refusal.too_large { report.size > @shape.sector_size - 26 }
+  claim if fails Refusal.worn_out { @turn_for(report.size) >= (1 << 32) * @shape.sector_count }
+  claim if fails Refusal.full {
+    @tail is some(tail) and @turn_for(report.size) >= tail.place.turn + @shape.sector_count
+  }
+
   // If there's a place for the report, only a cut can stop it, and the queue moves on past it.
   claim if not old @is_interrupted and (old self).place_for(report.size) returns place {
     fails PowerCut(_)

@@ -7,7 +7,7 @@
 import ./calls
 import ./chip { Chip }
 import ./contents { Owed }
-import ./flash { Flash, PowerCut }
+import ./flash { Flash, Geometry, PowerCut }
 import ./flashqueue { Queue, Refusal, Report }
 import ./ring
 import ./writes
@@ -17,6 +17,22 @@ spec fn owed(chip: Chip) -> [Owed] { contents.all_owed(chip.shape, chip.image) }
 spec fn is_sound(chip: Chip) -> Bool { contents.is_sound(chip.shape, chip.image) }
 
 spec fn next_id(chip: Chip) -> Int { contents.next_id(chip.shape, chip.image) }
+
+// A new chip is sound and owes nothing. Each call below keeps it sound.
+pub fn new_chip(shape: Geometry) -> Chip {
+  claim is_sound(result) and owed(result).size == 0 and next_id(result) == 0
+
+  chip = Chip.new(shape)
+  proof writes.erased_chip(shape, chip.image)
+  chip
+}
+
+// A chip's reports are in the order of their ids, and the next report's id is past them all.
+pub proof fn ids_grow(chip: Chip) {
+  claim contents.ids_grow(chip.shape, owed(chip), 0, next_id(chip))
+
+  contents.order_on_chip(chip.shape, chip.image)
+}
 
 pub fn open(edit chip: Chip) -> Queue {
   claim chip.image == old chip.image
@@ -109,6 +125,13 @@ pub fn append(edit chip: Chip, edit queue: Queue, report: [u8]) -> Int {
     }
 
   claim Queue.append called and (fails PowerCut(_) or queue.matches(chip.shape, chip.image))
+
+  // No sector is erased while the chip has an owed report in it.
+  claim before Flash.erase(sector) {
+    every other in was { other.turn % shape.sector_count != sector }
+  }
+
+  proof contents.order_on_chip(chip.shape, chip.image)
 
   // Each of these three cases just calls `queue.append(report)`.
   place = queue.place_for(report.size) catch _ {

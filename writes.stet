@@ -513,3 +513,21 @@ pub spec fn is_outcome(
       and free_at(sector_of(shape, now, report.turn)) == report.end())
     or (not is_accepted and is_appended(shape, was, now, []))
 }
+
+pub proof fn erased_chip(shape: Geometry, image: [u8]) {
+  require image.size == shape.size(), every byte in image { byte == erased_byte }
+
+  claim is_sound(shape, image) and newest(shape, image) == -1
+
+  prove every index in 0..shape.sector_count {
+    has_safe_header(shape, sector_of(shape, image, index)) and turn_in(shape, image, index) < 0
+  } by {
+    erased_header(shape, sector_of(shape, image, index))
+  }
+}
+
+proof fn erased_header(shape: Geometry, sector: [u8]) {
+  require sector.size == shape.sector_size, is_blank(sector, 0)
+
+  claim has_safe_header(shape, sector) and lap_of(shape, sector) == -1
+}
