@@ -1,22 +1,23 @@
 // The queue's main rules, proved of its real calls on the simulated chip. The chip may have any
-// outage staged, so they hold wherever the power is cut, and whichever bits the cut tears.
+// outage staged, so they hold wherever the power is cut, and whichever bits the cut tears. Each
+// call is given a sound chip and a queue that matches it, which is what `is_open` says.
 //
 // Some claims begin with a fact about calls, such as `Queue.append called`. Keep those, since the
 // prover only reliably uses a helper's claims about calls to prove another such claim.
 
-import ./calls
+import ./proofs/calls
 import ./chip { Chip }
 import ./contents { Owed }
 import ./flash { Flash, Geometry, PowerCut }
 import ./flashqueue { Queue, Refusal, Report }
 import ./ring
-import ./writes
+import ./proofs/writes
 
-spec fn owed(chip: Chip) -> [Owed] { contents.all_owed(chip.shape, chip.image) }
+pub spec fn owed(chip: Chip) -> [Owed] { contents.all_owed(chip.shape, chip.image) }
 
-spec fn is_sound(chip: Chip) -> Bool { contents.is_sound(chip.shape, chip.image) }
+pub spec fn is_sound(chip: Chip) -> Bool { contents.is_sound(chip.shape, chip.image) }
 
-spec fn next_id(chip: Chip) -> Int { contents.next_id(chip.shape, chip.image) }
+pub spec fn next_id(chip: Chip) -> Int { contents.next_id(chip.shape, chip.image) }
 
 // A new chip is sound and owes nothing. Each call below keeps it sound.
 pub fn new_chip(shape: Geometry) -> Chip {
@@ -35,7 +36,7 @@ pub proof fn ids_grow(chip: Chip) {
 }
 
 pub fn open(edit chip: Chip) -> Queue {
-  claim chip.image == old chip.image
+  claim chip.shape == old chip.shape and chip.image == old chip.image
 
   // The queue learns what the chip holds, and only a power cut keeps it from opening a sound chip.
   claim ring.reads_show(old chip.shape, old chip.image)
@@ -47,13 +48,13 @@ pub fn open(edit chip: Chip) -> Queue {
 }
 
 pub fn oldest(edit chip: Chip, queue: Queue) -> Report? {
-  proved require queue.matches(chip.shape, chip.image)
+  spec is_open = calls.is_open(old chip, queue)
 
   claim chip.image == old chip.image
-  claim succeeds or fails PowerCut(_)
+  claim if is_open { succeeds or fails PowerCut(_) }
 
   // What's offered is the first report that the chip owes, with its own id and bytes.
-  claim if succeeds {
+  claim if is_open and succeeds {
     if owed(old chip).first() is some(first) {
       result is some(report) and report.id == first.id(chip.shape) and report.bytes == first.bytes
     } else {
@@ -65,32 +66,32 @@ pub fn oldest(edit chip: Chip, queue: Queue) -> Report? {
   with Flash = edit chip { queue.oldest() }
 }
 
-spec fn read_after_marking(was: Chip) -> Bool {
-  ring.reads_show(was.shape, writes.after_delivery(was.shape, was.image))
+spec fn read_after_marking(was: Chip, is_open: Bool) -> Bool {
+  not is_open or ring.reads_show(was.shape, writes.after_delivery(was.shape, was.image))
 }
 
 pub fn mark_delivered(edit chip: Chip, edit queue: Queue, id: Int) {
-  proved require is_sound(chip), queue.matches(chip.shape, chip.image)
-
+  spec is_open = calls.is_open(old chip, old queue)
   spec was = owed(old chip)
   spec is_oldest = was.size > 0 and id == was[0].id(old chip.shape)
 
-  claim is_sound(chip) and next_id(chip) == next_id(old chip)
+  claim if is_open { is_sound(chip) and next_id(chip) == next_id(old chip) }
 
   // Only the oldest report's id changes the chip. That report goes, unless a cut comes first, and
   // all the others stay as they were.
-  claim read_after_marking(old chip)
-    and if is_oldest { succeeds or fails PowerCut(_) } else { chip.image == old chip.image }
-  claim if is_oldest {
+  claim if is_open and not is_oldest { chip.image == old chip.image }
+  claim if is_open and is_oldest {
     owed(chip) == was[1..] or (fails PowerCut(_) and owed(chip) == was)
   }
 
-  claim read_after_marking(old chip)
-    and (fails PowerCut(_) or queue.matches(chip.shape, chip.image))
+  claim read_after_marking(old chip, is_open)
+    and if is_open and is_oldest { succeeds or fails PowerCut(_) }
+  claim read_after_marking(old chip, is_open)
+    and if is_open { fails PowerCut(_) or queue.matches(chip.shape, chip.image) }
 
-  prove is_oldest == queue.is_oldest(id)
+  prove if is_open { is_oldest == queue.is_oldest(id) }
   marked: ProofOnly<List<u8>> = proof_only(writes.after_delivery(chip.shape, chip.image))
-  proof if is_oldest {
+  proof if is_open and is_oldest {
     writes.delivery(chip.shape, chip.image)
     prove calls.is_marked(queue, chip.image, marked)
   }
@@ -107,28 +108,32 @@ spec fn has_added(was: Chip, now: Chip, bytes: [u8]) -> Bool {
 }
 
 pub fn append(edit chip: Chip, edit queue: Queue, report: [u8]) -> Int {
-  proved require is_sound(chip), queue.matches(chip.shape, chip.image)
-
+  spec is_open = calls.is_open(old chip, old queue)
   spec shape = old chip.shape
   spec was = owed(old chip)
 
-  claim Queue.append called and is_sound(chip) and next_id(old chip) <= next_id(chip)
+  claim Queue.append called and if is_open { is_sound(chip) and next_id(old chip) <= next_id(chip) }
 
   // An accepted report goes after the others. After a cut, it's there whole or not at all.
   claim Queue.append called
-    and if succeeds {
-      has_added(old chip, chip, report) and result == owed(chip)[was.size].id(shape)
-    } else if fails PowerCut(_) {
-      has_added(old chip, chip, report) or owed(chip) == was
-    } else {
-      fails Refusal(_) and chip.image == old chip.image
+    and if is_open {
+      if succeeds {
+        has_added(old chip, chip, report) and result == owed(chip)[was.size].id(shape)
+      } else if fails PowerCut(_) {
+        has_added(old chip, chip, report) or owed(chip) == was
+      } else {
+        fails Refusal(_) and chip.image == old chip.image
+      }
     }
 
-  claim Queue.append called and (fails PowerCut(_) or queue.matches(chip.shape, chip.image))
+  claim Queue.append called
+    and if is_open { fails PowerCut(_) or queue.matches(chip.shape, chip.image) }
 
   // No sector is erased while the chip has an owed report in it.
   claim before Flash.erase(sector) {
-    every other in was { other.turn % shape.sector_count != sector }
+    if is_open {
+      every other in was { other.turn % shape.sector_count != sector }
+    }
   }
 
   proof contents.order_on_chip(chip.shape, chip.image)

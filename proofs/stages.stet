@@ -1,10 +1,10 @@
 // Lemmas for proved.stet: the stages that a sector goes through as `append` starts it, and what a
 // cut in each leaves. The prover applies them to each program and erase that the real code makes.
 
-import ./chip { is_erased, is_programmed }
-import ./contents { header_of, is_blank, sector_of, start_of }
-import ./flash { Geometry }
-import ./layout { record_header_size, record_status_at, sector_header_size }
+import ../chip { is_erased, is_programmed }
+import ../contents { header_of, is_blank, sector_of, start_of }
+import ../flash { Geometry }
+import ../layout { record_header_size, record_status_at, sector_header_size }
 import ./writes { changes_only, has_record, has_torn_record }
 
 const report_at = sector_header_size + record_header_size

@@ -1,13 +1,13 @@
 // Lemmas for proved.stet: what each of the queue's writes, whole or torn, does to a chip's
 // contents.
 
-import ./contents {
+import ../contents {
   Owed, has_safe_header, lap_of, turn_in, next_id, all_owed, first_kept, free_at, free_from,
   header_of, is_blank, is_sound, newest, owed_from, owed_in, record_end, sector_of, start_of,
   state_at,
 }
-import ./flash { Geometry, erased_byte }
-import ./layout { record_header_size, record_status_at, sector_header_size }
+import ../flash { Geometry, erased_byte }
+import ../layout { record_header_size, record_status_at, sector_header_size }
 
 // Whether two runs of bytes are the same size, and agree outside a range.
 pub spec fn agree_outside(was: [u8], now: [u8], start: Int, end: Int) -> Bool {

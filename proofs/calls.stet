@@ -1,12 +1,12 @@
 // Helpers for proved.stet. All that each does is make one real call of the queue on the simulated
 // chip. Their claims take it a step at a time from the chip's bytes to the reports that it owes.
 
-import ./chip { Chip }
-import ./contents { Owed }
-import ./flash { Flash, PowerCut }
-import ./flashqueue { Queue, Refusal }
-import ./layout
-import ./ring { Place }
+import ../chip { Chip }
+import ../contents { Owed }
+import ../flash { Flash, PowerCut, erased_byte }
+import ../flashqueue { Queue, Refusal }
+import ../layout
+import ../ring { Place }
 import ./stages { Plan }
 import ./writes
 
@@ -41,17 +41,20 @@ pub spec fn is_marked(queue: Queue, was: [u8], marked: [u8]) -> Bool {
 
 // What `mark_delivered` does to the chip's bytes.
 pub fn mark_delivered(edit chip: Chip, edit queue: Queue, id: Int, marked: ProofOnly<List<u8>>) {
-  proved require not queue.is_interrupted
-  proved require if queue.is_oldest(id) { is_marked(queue, chip.image, marked) }
+  spec is_oldest = (old queue).is_oldest(id)
+  spec applies = not old queue.is_interrupted
+    and if is_oldest { is_marked(old queue, old chip.image, marked) }
 
   // It reads only after it has written. This meets the condition of the claims in ring.stet.
   claim every ring.read_bytes(address, found) returned _ {
-    address + found.size <= marked.size and found == marked[address..address + found.size]
+    if applies {
+      address + found.size <= marked.size and found == marked[address..address + found.size]
+    }
   }
 
-  claim if not (old queue).is_oldest(id) { chip.image == old chip.image }
-  claim if (old queue).is_oldest(id) and not fails PowerCut(_) { chip.image == marked }
-  claim chip.image == marked or chip.image == old chip.image
+  claim if not is_oldest { chip.image == old chip.image }
+  claim if applies and is_oldest and not fails PowerCut(_) { chip.image == marked }
+  claim if applies { chip.image == marked or chip.image == old chip.image }
 
   proof {
     unfold Queue.mark_delivered
@@ -64,9 +67,9 @@ pub fn mark_delivered(edit chip: Chip, edit queue: Queue, id: Int, marked: Proof
 }
 
 pub fn append_refused(edit chip: Chip, edit queue: Queue, report: [u8]) -> Int {
-  proved require not queue.is_interrupted, queue.place_for(report.size) fails _
-
-  claim fails Refusal(_) and chip.image == old chip.image and identical(queue, old queue)
+  claim if not old queue.is_interrupted and (old queue).place_for(report.size) fails _ {
+    fails Refusal(_) and chip.image == old chip.image and identical(queue, old queue)
+  }
 
   with Flash = edit chip { queue.append(report) }
 }
@@ -76,19 +79,24 @@ spec fn is_outcome(was: Chip, now: Chip, place: Place, bytes: [u8], is_accepted:
   writes.is_outcome(was.shape, was.image, now.image, report, is_accepted)
 }
 
-pub fn append_to_newest(edit chip: Chip, edit queue: Queue, report: [u8], place: Place) -> Int {
-  proved require contents.is_sound(chip.shape, chip.image), queue.matches(chip.shape, chip.image)
-  proved require queue.fits(report.size), queue.head == place
+// Whether the chip is sound, and the queue knows what it holds.
+pub spec fn is_open(chip: Chip, queue: Queue) -> Bool {
+  contents.is_sound(chip.shape, chip.image) and queue.matches(chip.shape, chip.image)
+}
 
-  claim is_outcome(old chip, chip, place, report, succeeds)
+pub fn append_to_newest(edit chip: Chip, edit queue: Queue, report: [u8], place: Place) -> Int {
+  spec applies =
+    is_open(old chip, old queue) and (old queue).fits(report.size) and old queue.head == place
+
+  claim if applies { is_outcome(old chip, chip, place, report, succeeds) }
 
   spec was = chip.image
   id = append_bytes(edit chip, edit queue, report) catch problem {
-    proof writes.record_in_newest(chip.shape, was, chip.image, report)
+    proof if applies { writes.record_in_newest(chip.shape, was, chip.image, report) }
     fail problem
   }
 
-  proof writes.record_in_newest(chip.shape, was, chip.image, report)
+  proof if applies { writes.record_in_newest(chip.shape, was, chip.image, report) }
   id
 }
 
@@ -96,34 +104,49 @@ pub fn append_to_newest(edit chip: Chip, edit queue: Queue, report: [u8], place:
 fn append_bytes(edit chip: Chip, edit queue: Queue, report: [u8]) -> Int {
   spec shape = old chip.shape
   spec head = old queue.head else ring.first_place(0)
-  spec start = contents.start_of(shape, head.turn)
+  spec at = contents.start_of(shape, head.turn) + head.offset
+  spec status_at = at + layout.record_status_at
+  spec end = at + layout.record_header_size + report.size
+  spec size_bytes = layout.record_header(u16.wrap(report.size))[..layout.record_status_at]
+  spec applies = old queue.shape == shape
+    and not old queue.is_interrupted
+    and (old queue).fits(report.size)
+    and contents.is_blank(contents.sector_of(shape, old chip.image, head.turn), head.offset)
 
-  proved require queue.shape == shape, not queue.is_interrupted, queue.fits(report.size)
-  proved require contents.is_blank(contents.sector_of(shape, chip.image, head.turn), head.offset)
+  // It programs nothing over an earlier record, or in another sector.
+  claim if applies { writes.agree_outside(old chip.image, chip.image, at, end) }
 
-  claim writes.agree_outside(
-    old chip.image,
-    chip.image,
-    start + head.offset,
-    start + shape.sector_size,
-  )
-  claim writes.has_record(contents.sector_of(shape, chip.image, head.turn), head.offset, report)
-    or (fails
-      and writes.has_torn_record(
-        contents.sector_of(shape, chip.image, head.turn),
-        head.offset,
-        report,
-      ))
+  // The record is torn in its size, torn in its report, or whole. These three are steps toward
+  // that.
+  claim if applies { layout.is_torn_from(chip.image[at..status_at], size_bytes) }
+  claim if applies {
+    chip.image[at..status_at] == size_bytes
+      or writes.agree_outside(old chip.image, chip.image, at, status_at)
+  }
+
+  claim if applies {
+    (chip.image[status_at] == layout.valid_status
+        and chip.image[status_at + 1..end] == report
+        and chip.image[at..status_at] == size_bytes)
+      or (fails and chip.image[status_at] == erased_byte)
+  }
+
+  claim if applies {
+    sector = contents.sector_of(shape, chip.image, head.turn)
+    writes.has_record(sector, head.offset, report)
+      or (fails and writes.has_torn_record(sector, head.offset, report))
+  }
 
   with Flash = edit chip { queue.append(report) }
 }
 
 pub fn append_to_new_turn(edit chip: Chip, edit queue: Queue, report: [u8], place: Place) -> Int {
-  proved require contents.is_sound(chip.shape, chip.image), queue.matches(chip.shape, chip.image)
-  proved require not queue.fits(report.size),
-    queue.place_for(report.size) returns found and found == place
+  spec applies = is_open(old chip, old queue)
+    and not (old queue).fits(report.size)
+    and (old queue).place_for(report.size) returns found
+    and found == place
 
-  claim Queue.append called and is_outcome(old chip, chip, place, report, succeeds)
+  claim Queue.append called and if applies { is_outcome(old chip, chip, place, report, succeeds) }
 
   spec was = chip.image
   plan: ProofOnly<Plan> = proof_only(
@@ -131,19 +154,19 @@ pub fn append_to_new_turn(edit chip: Chip, edit queue: Queue, report: [u8], plac
       shape: chip.shape,
       released: writes.after_release(chip.shape, chip.image),
       turn: place.turn,
-      lap: u32(place.turn / chip.shape.sector_count),
+      lap: u32.wrap(place.turn / chip.shape.sector_count),
       report,
-      size: u16(report.size),
+      size: u16.wrap(report.size),
     }
   )
 
-  proof writes.release(chip.shape, chip.image)
+  proof if applies { writes.release(chip.shape, chip.image) }
   id = append_in_stages(edit chip, edit queue, report, plan) catch problem {
-    proof stages.outcome(plan, was, chip.image)
+    proof if applies { stages.outcome(plan, was, chip.image) }
     fail problem
   }
 
-  proof stages.outcome(plan, was, chip.image)
+  proof if applies { stages.outcome(plan, was, chip.image) }
   id
 }
 
@@ -159,6 +182,10 @@ spec fn is_plan_for(plan: Plan, chip: Chip, queue: Queue, report: [u8]) -> Bool 
     and plan.is_at(plan.released, :released)
 }
 
+spec fn went_by_plan(plan: Plan, was: [u8], now: [u8], is_accepted: Bool) -> Bool {
+  if is_accepted { plan.is_at(now, :valid) } else { now == was or plan.is_cut(now) }
+}
+
 // Each claim here is a step toward the last. One search for that is near the prover's limit.
 fn append_in_stages(
   edit chip: Chip,
@@ -166,37 +193,31 @@ fn append_in_stages(
   report: [u8],
   plan: ProofOnly<Plan>,
 ) -> Int {
-  proved require is_plan_for(plan, chip, queue, report)
+  spec applies = is_plan_for(plan, old chip, old queue, report)
 
   // It reads only between the release and the erase, so the claim of `is_ready` applies.
   claim every ring.read_bytes(address, found) returned _ {
-    address + found.size <= plan.released.size
-      and found == plan.released[address..address + found.size]
+    if applies {
+      address + found.size <= plan.released.size
+        and found == plan.released[address..address + found.size]
+    }
   }
 
-  claim if ring.reads_show(plan.shape, plan.released) and ring.is_ready returned true {
+  claim if applies and ring.reads_show(plan.shape, plan.released) and ring.is_ready returned true {
     sector = contents.sector_of(plan.shape, plan.released, plan.turn)
     contents.is_ready_for(sector, plan.shape, plan.turn)
   }
 
   // If it was right to skip any erase, its writes take the sector through the stages.
-  claim if not ring.is_ready returned true or plan.is_at(plan.released, :ready) {
-    if succeeds {
-      plan.is_at(chip.image, :valid)
-    } else {
-      chip.image == old chip.image or plan.is_cut(chip.image)
-    }
+  claim if applies and (not ring.is_ready returned true or plan.is_at(plan.released, :ready)) {
+    went_by_plan(plan, old chip.image, chip.image, succeeds)
   }
 
   claim Queue.append called
-    and if succeeds {
-      plan.is_at(chip.image, :valid)
-    } else {
-      chip.image == old chip.image or plan.is_cut(chip.image)
-    }
+    and if applies { went_by_plan(plan, old chip.image, chip.image, succeeds) }
 
   proof {
-    stages.may_be_ready(plan)
+    if applies { stages.may_be_ready(plan) }
     unfold Queue.append
     unfold ring.start_turn
     unfold ring.write_record
