@@ -329,7 +329,6 @@ proof fn order_in_turns(shape: Geometry, image: [u8], first: Int, last: Int) {
   if first <= last {
     order_in_sector(sector_of(shape, image, first), first, sector_header_size)
     order_in_turns(shape, image, first + 1, last)
-    prove first == last or (first + 1) * shape.sector_size <= last * shape.sector_size
   }
 }
 

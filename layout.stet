@@ -133,8 +133,4 @@ pub proof fn setting_bits_spoils_a_header(
   claim if not is_spoiled(now) and sector_state(shape, was) is :in_use(lap) | :next_released(lap) {
     sector_state(shape, now) is :in_use(same) | :next_released(same) and same == lap
   }
-
-  prove (now.load_le32(0) & was.load_le32(0)) == was.load_le32(0)
-  prove (now.load_le64(4) & was.load_le64(4)) == was.load_le64(4)
-  prove (now.load_le64(12) & was.load_le64(12)) == was.load_le64(12)
 }

@@ -1,4 +1,5 @@
-// Reads and writes the records on the chip. It keeps no state of its own.
+// Reads and writes the records on the chip. It keeps no state of its own. Some helpers are only
+// `pub` so that proofs/calls.stet can unfold them.
 
 import ./contents {
   Owed, free_at, free_from, has_sound_records, is_blank, owed_from, sector_of, state_at,
@@ -259,11 +260,8 @@ pub fn find_span(shape: Geometry) -> Span? {
     }
 
     turn = Int(lap) * shape.sector_count + sector
-    prove turn % shape.sector_count == sector
     prove every image: List<u8> {
       sector_of(shape, image, turn) == sector_of(shape, image, sector)
-    } by {
-      contents.turns_share_a_sector(shape, image, turn)
     }
 
     if span is some(newest) and newest.last > turn { continue }
@@ -282,14 +280,13 @@ pub fn check_headers(shape: Geometry, span: Span) {
   }
 
   for turn in span.first..span.last {
+    // Each turn so far has a header of its own lap.
     invariant every image: List<u8> {
       if reads_show(shape, image) { contents.has_headers(shape, image, span.first, turn - 1) }
     }
 
     prove every image: List<u8> {
       sector_of(shape, image, turn) == sector_of(shape, image, turn % shape.sector_count)
-    } by {
-      contents.turns_share_a_sector(shape, image, turn)
     }
 
     state = sector_state_of(shape, turn % shape.sector_count)
@@ -321,7 +318,6 @@ pub fn start_turn(shape: Geometry, turn: Turn) {
 pub fn is_ready(shape: Geometry, turn: Turn, header: [u8; sector_header_size]) -> Bool {
   proved require contents.is_header_for(header, shape, turn)
 
-  claim contents.is_header_for(header, shape, turn)
   claim every image: List<u8> {
     if succeeds and reads_show(shape, image) {
       result == contents.is_ready_for(sector_of(shape, image, turn), shape, turn)

@@ -138,8 +138,6 @@ proof fn programming(plan: Plan, was: [u8], now: [u8], offset: Int, bytes: [u8],
   claim if offset >= sector_header_size {
     header_of(sector_of(shape, now, plan.turn)) == header_of(sector_of(shape, was, plan.turn))
   }
-
-  unfold is_programmed(was, now, start_of(shape, plan.turn) + offset, bytes, is_whole)
 }
 
 pub proof fn writing_the_header(
@@ -197,22 +195,6 @@ pub proof fn writing_the_report(
   claim if is_whole { plan.is_at(now, :filled) } else { plan.is_cut(now) }
 
   programming(plan, was, now, report_at, bytes, is_whole)
-  if is_whole {
-    writing_on_blank(
-      sector_of(plan.shape, was, plan.turn),
-      sector_of(plan.shape, now, plan.turn),
-      report_at,
-      bytes,
-    )
-  }
-}
-
-proof fn writing_on_blank(was: [u8], now: [u8], at: Int, bytes: [u8]) {
-  require is_programmed(was, now, at, bytes, true),
-    is_blank(was, at),
-    0 <= at <= was.size - bytes.size
-
-  claim now.size == was.size and now[at..at + bytes.size] == bytes
 }
 
 pub proof fn marking_it_valid(

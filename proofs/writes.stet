@@ -21,22 +21,6 @@ pub spec fn changes_only(shape: Geometry, was: [u8], now: [u8], turn: Int) -> Bo
     and agree_outside(was, now, start, start + shape.sector_size)
 }
 
-proof fn other_sector_is_kept(shape: Geometry, was: [u8], now: [u8], turn: Int, other: Int) {
-  require changes_only(shape, was, now, turn)
-  require other >= 0, other % shape.sector_count != turn % shape.sector_count
-
-  claim sector_of(shape, now, other) == sector_of(shape, was, other)
-
-  prove start_of(shape, other) + shape.sector_size <= start_of(shape, turn)
-    or start_of(shape, turn) + shape.sector_size <= start_of(shape, other)
-}
-
-proof fn near_turns_differ(count: Int, earlier: Int, later: Int) {
-  require 0 <= earlier < later < earlier + count
-
-  claim earlier % count != later % count
-}
-
 // A change to one sector leaves alone the turns that are less than a lap from it.
 proof fn turns_are_kept(shape: Geometry, was: [u8], now: [u8], turn: Int, first: Int, last: Int) {
   require changes_only(shape, was, now, turn), first >= 0
@@ -51,11 +35,7 @@ proof fn turns_are_kept(shape: Geometry, was: [u8], now: [u8], turn: Int, first:
   claim owed_from(shape, now, first, sector_header_size, last)
     == owed_from(shape, was, first, sector_header_size, last)
 
-  if first <= last {
-    near_turns_differ(shape.sector_count, min(first, turn), max(first, turn))
-    other_sector_is_kept(shape, was, now, turn, first)
-    turns_are_kept(shape, was, now, turn, first + 1, last)
-  }
+  if first <= last { turns_are_kept(shape, was, now, turn, first + 1, last) }
 }
 
 // The same, by each sector's index.
@@ -68,12 +48,7 @@ proof fn sectors_are_kept(shape: Geometry, was: [u8], now: [u8], turn: Int) {
   claim sector_of(shape, now, changed) == sector_of(shape, now, turn)
   claim every index in 0..shape.sector_count {
     if index != changed { sector_of(shape, now, index) == sector_of(shape, was, index) }
-  } by {
-    other_sector_is_kept(shape, was, now, turn, index)
   }
-
-  contents.turns_share_a_sector(shape, was, turn)
-  contents.turns_share_a_sector(shape, now, turn)
 }
 
 proof fn owed_splits(shape: Geometry, image: [u8], first: Int, middle: Int, last: Int) {
@@ -130,8 +105,6 @@ proof fn later_records_are_kept(was: [u8], now: [u8], turn: Int, at: Int) {
   claim owed_in(now, turn, at) == owed_in(was, turn, at)
     and free_from(now, at) == free_from(was, at)
 
-  prove state_at(now, at) == state_at(was, at)
-
   if record_end(was, at) != at { later_records_are_kept(was, now, turn, record_end(was, at)) }
 }
 
@@ -146,8 +119,7 @@ proof fn delivery_in_sector(was: [u8], now: [u8], turn: Int, at: Int) {
   claim owed_in(now, turn, at) == owed[1..] and free_from(now, at) == free_from(was, at)
 
   end = record_end(was, at)
-  if state_at(was, at) is :owed(size) {
-    prove state_at(now, at) == :delivered(size)
+  if state_at(was, at) is :owed(_) {
     later_records_are_kept(was, now, turn, end)
   } else {
     contents.first_in_sector(was, turn, end)
@@ -198,12 +170,9 @@ pub proof fn delivery(shape: Geometry, was: [u8]) {
   prove sector_was[status_at] == layout.valid_status
   prove was.get(status_address(shape, owed[0])) == layout.valid_status
   prove now == was.with_item_at(status_address(shape, owed[0]), layout.delivered_status)
-  prove sector_now == sector_was.with_item_at(status_at, layout.delivered_status)
-  prove owed_in(sector_was, turn, sector_header_size)[0] == owed[0]
   delivery_in_sector(sector_was, sector_now, turn, sector_header_size)
   later_records_are_kept(sector_was, sector_now, turn, owed[0].end())
   records_change(shape, was, now, turn)
-  prove owed_from(shape, was, first, sector_header_size, turn - 1).size == 0
 }
 
 // Whether the sector has this report in a valid record, and then only erased bytes.
@@ -246,24 +215,7 @@ proof fn last_record(sector: [u8], turn: Int, at: Int, report: [u8]) {
 
   size = u16(report.size)
   found = [sector[at], sector[at + 1], sector[at + 2], sector[at + 3], sector[at + 4]]
-  end = record_end(sector, at)
-  prove state_at(sector, at) == layout.record_state(found)
-  layout.record_header_reads_back(size)
-  if has_record(sector, at, report) {
-    prove state_at(sector, at) == :owed(size)
-  } else {
-    layout.torn_record_header_is_harmless(size, found)
-    prove state_at(sector, at) is not :owed(_)
-  }
-
-  prove is_blank(sector, end)
-  blank_has_no_record(sector, end)
-}
-
-proof fn blank_has_no_record(sector: [u8], at: Int) {
-  require is_blank(sector, at)
-
-  claim state_at(sector, at) is :blank
+  if not has_record(sector, at, report) { layout.torn_record_header_is_harmless(size, found) }
 }
 
 // A write after a sector's records leaves them as they were.
@@ -277,8 +229,6 @@ proof fn earlier_records_are_kept(was: [u8], now: [u8], turn: Int, at: Int) {
   claim free_from(now, at) == free_from(now, free)
 
   if record_end(was, at) != at {
-    prove record_end(was, at) <= free
-    prove state_at(now, at) == state_at(was, at)
     earlier_records_are_kept(was, now, turn, record_end(was, at))
   }
 }
@@ -358,18 +308,12 @@ pub proof fn release(shape: Geometry, was: [u8]) {
   claim is_released(shape, was, now, last + 1)
   claim is_appended(shape, was, now, []) and newest(shape, now) == last and has_spare(shape, now)
 
-  if last + 1 < shape.sector_count {
-    prove now == was
-    return
-  }
+  if last + 1 < shape.sector_count { return }
 
   first = first_kept(shape, was, last)
   kept = last + 2 - shape.sector_count
   (sector_was, sector_now) = (sector_of(shape, was, last), sector_of(shape, now, last))
   contents.turns_share_a_sector(shape, was, last)
-  prove has_safe_header(shape, sector_was) and lap_of(shape, sector_was) >= 0
-  prove now == was.with_item_at(release_address(shape, last), layout.next_released_status)
-  prove sector_now == sector_was.with_item_at(layout.sector_status_at, layout.next_released_status)
   released_header(shape, sector_was, sector_now)
   sectors_are_kept(shape, was, now, last)
   prove every index in 0..shape.sector_count {
@@ -387,8 +331,6 @@ pub proof fn release(shape: Geometry, was: [u8]) {
     owed_splits(shape, was, kept, owed[0].turn, last)
   }
 
-  owed_splits(shape, was, first, kept, last)
-  prove owed == owed_from(shape, was, kept, sector_header_size, last)
   owed_splits(shape, was, kept, last, last)
   owed_splits(shape, now, kept, last, last)
 }
@@ -402,8 +344,6 @@ proof fn released_header(shape: Geometry, was: [u8], now: [u8]) {
   claim status == erased_byte or status == layout.next_released_status
   claim lap_of(shape, now) == lap_of(shape, was) and has_safe_header(shape, now)
   claim contents.header_state(shape, now) is :next_released(_)
-
-  layout.setting_bits_spoils_a_header(shape, header_of(was), header_of(was))
 }
 
 // Whether a sector is as a torn erase, or a torn write of this lap's header, may leave it.
@@ -458,10 +398,7 @@ proof fn is_newest(shape: Geometry, image: [u8], turn: Int) {
 
   claim newest(shape, image) == turn
 
-  if turn >= 0 {
-    contents.turns_share_a_sector(shape, image, turn)
-    prove turn_in(shape, image, turn % shape.sector_count) == turn
-  }
+  if turn >= 0 { contents.turns_share_a_sector(shape, image, turn) }
 }
 
 // A record, whole or torn, is the first in a sector that has just been started.
@@ -521,13 +458,5 @@ pub proof fn erased_chip(shape: Geometry, image: [u8]) {
 
   prove every index in 0..shape.sector_count {
     has_safe_header(shape, sector_of(shape, image, index)) and turn_in(shape, image, index) < 0
-  } by {
-    erased_header(shape, sector_of(shape, image, index))
   }
-}
-
-proof fn erased_header(shape: Geometry, sector: [u8]) {
-  require sector.size == shape.sector_size, is_blank(sector, 0)
-
-  claim has_safe_header(shape, sector) and lap_of(shape, sector) == -1
 }
