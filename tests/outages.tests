@@ -131,6 +131,29 @@ test "the power is cut at every operation of a workload" {
   expect operations > 100
 }
 
+// The proofs start from an erased chip, so they don't cover this one's first lap.
+test "the power is cut at every operation on a chip that held other data" {
+  shape = Geometry { sector_size: 64, sector_count: 3 }
+  var rng = random.new(7)
+  image = each(List.filled(shape.size(), u8(0)), rng.bytes(shape.size()))
+  tear = tears[each(0..tears.size)]
+  steps = workload()
+  var operations = 0
+  loop {
+    var rig = Rig.new(shape)
+    rig.chip = Chip.from_image(shape, image) else panic("wrong size")
+    rig.run(:restart)
+    rig.chip.power_on_for(operations, tear)
+    for step in steps[..9] { rig.run(step) }
+    if rig.cuts == 0 {
+      expect rig.chip.erase_counts == [1, 1, 1]
+      break
+    }
+
+    operations += 1
+  }
+}
+
 fn random_tear(edit rng: random.Rng, sector_size: Size) -> Tear {
   kind = rng.below(6)
   if kind == 0 { return :nothing }
