@@ -3,6 +3,7 @@
 ## Open questions
 - **Can the chip forget a bit by itself?** The spec only speaks of power cuts, so the answer taken here is no, and records have no checksum. A real chip that wears or decays would need one.
 - **What does a power cut do to a write?** It's taken to change any subset of the bits that the program or the erase would have changed, and no others. Each bit then reads the same every time.
+- **Must a chip that held other data be as safe as an erased one?** It's taken that it needn't be. A torn erase can turn old bytes into a sector header, as it might on an old queue whose headers were zeroed in part, and what follows is then offered as reports. Erase such a chip before its first use.
 
 ## Rules that must always hold
 1. A report that was accepted is never lost, changed or overtaken before I mark it delivered, wherever the power is cut.
@@ -11,6 +12,7 @@
 4. A report may be offered twice, but once I've marked it delivered it never comes back.
 5. The chip isn't worn out for nothing: a sector is erased only when its space is needed, once for each trip around the ring, unless a cut spoils the erase.
 6. The simulated chip behaves like flash: programming only clears bits, and only erasing a whole sector sets them.
+7. A report keeps its id, and each later report gets a larger one, so I can spot a repeat.
 
 ## Other rules
 - A report never spans two sectors. So a nearly full queue may refuse a large report and still accept a small one.

@@ -60,17 +60,36 @@ demo/parlour.stet passes 300,000 made-up reports through a 64 KiB chip, with som
     stet build demo/parlour.stet -o tmp/parlour && tmp/parlour
 
 ## What's proved
-- The chip's program only clears bits that it was asked to, and its erase only sets bits of one sector, even when the power fails. One that finishes does all of its work.
-- However a header is torn as it's written, it's never read as that of a valid record, another size or another lap.
-- A record's size is written before its report, and it's marked valid only after the whole report is written.
-- `append` erases at most one sector, and never one from that of the queue's oldest owed report to its newest. That the queue knows which report is the oldest is only tested.
-- A refused report changes nothing, and a queue with no oldest report is never full.
-- Opening the queue and reading a report write nothing, and the scan ends whatever is on the chip. `mark_delivered` never erases.
+These hold for the real queue on a simulated chip that started out erased, of any shape, wherever the power is cut and whichever bits the cut tears.
+- **An accepted report stays on the chip, intact and in order, until it's marked delivered,** and then never comes back. One whose `append` was cut is there whole or not at all. A cut `mark_delivered` removes its own report or none.
+- `oldest` offers the first report that the chip owes, with the bytes and the id that it was accepted with. It never offers a record that isn't marked valid.
+- Each report's id is larger than that of every report before it, across restarts too.
+- `append` changes no owed report, and erases no sector that holds one. When it adds to a sector, it programs only its own record's bytes.
+- After `Queue.open`, and after any call that isn't cut, the queue's count, its oldest report and its next free place are those on the chip.
+- No cut makes a call report damage. Only a cut can make `Queue.open` or `oldest` fail, or `mark_delivered` with the oldest report's id.
+
+proved.stet claims these of each call, in terms that contents.stet defines. runs.stet joins them up: in any run of appends, deliveries, cuts and restarts, the queue's answers agree with a plain list. The lemmas are in proofs/.
+
+These hold with any driver:
+- A report is refused only if it's too large for a sector, if it needs the sector of the queue's oldest report, or after 2^32 laps. A refusal writes nothing.
+- A record's size is written before its report, and it's marked valid only after the whole report is written. `append` erases at most one sector, and `mark_delivered` none.
+- Opening the queue and reading a report write nothing. The scan ends whatever is on the chip, as long as the driver's calls do.
 - Once a cut has interrupted `append` or `mark_delivered`, that queue refuses to append, offer or mark anything.
+- No index, conversion or arithmetic in the package goes out of range, apart from the counters named below.
+
+The chip's program only clears bits that it was asked to, and its erase only sets bits of one sector, even when the power fails. One that finishes does all of its work.
+
+### Where the proofs stop
+- The first list is about `Chip`, with one open queue and nothing else writing to it. A driver of your own has to behave as flash.stet says, and nothing checks that.
+- It doesn't cover a chip that started with other data on it, or one that's been damaged.
+- There's no checksum, so a bit that a real chip lost by itself could go unnoticed. Damage to the newest sector's header can look like a torn erase. Its reports are then lost without a word, and their ids are used again.
 
 ## What's only tested
-- **That reports survive as a whole:** intact, in order, never half-written, and never back once they're delivered. tests/outages.tests cuts the power at every operation of a workload, with eight kinds of tear, and at random in longer runs. After each step it compares what a restart would deliver with a plain list.
-- That the queue refuses only when it has to, and erases only to reuse a sector (tests/capacity.tests).
+- That reports survive cuts on a chip that held zeros or random bytes (tests/outages.tests, which also cuts the power at every operation on an erased one).
+- That damage is reported: a missing or stale header in an older sector, a bad size or status, a stray bit in free space, or another geometry (flashqueue.tests).
+- That a sector is erased only to be reused, once for each lap (tests/capacity.tests), and that a cut doesn't repeat an erase that had finished.
+- That a saved image opens again.
 - That it copes with half a million reports, and with a chip of 1 GiB (test/full_size.stet).
 
-Indexes and arithmetic that aren't proved safe are checked at run time. There's no checksum, so a bit that a real chip lost by itself could go unnoticed.
+## What's checked at run time
+`stet add` tells of three calls of `panic` and three guards. The chip panics if it's given an address or a sector that's off the chip, for a read, a program or an erase. The guards are on counters that go up by one: a sector's erases, and the owed reports in `Queue.open` and in `append`.

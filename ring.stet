@@ -49,7 +49,7 @@ pub fn Record.end(self) -> Place {
 }
 
 // Every read goes through here. A claim that names this function still sees its calls when a `with`
-// provides the chip, as in proved.stet, and one that named Flash.read wouldn't.
+// provides the chip, as in proofs/calls.stet, and one that named Flash.read wouldn't.
 pub fn read_bytes(address: Size, edit into: [u8]) { Flash.read(address, edit into) }
 
 // The image is the chip's size, and every read so far gave what it has there.
