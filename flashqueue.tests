@@ -271,3 +271,45 @@ test "a report that vanishes behind an open queue's back is damage" with Flash =
   expect queue.mark_delivered(first) fails :damaged_at(31)
   expect queue.append("Bramble") fails MustReopen {}
 }
+
+test "a torn erase of old data costs no accepted report, and brings back no old one" {
+  shape = Geometry { sector_size: 64, sector_count: each(2, 3) }
+  var old_sector = List<u8>()
+  old_sector.extend(layout.sector_header(shape, 1))
+  old_sector[layout.sector_status_at] = layout.next_released_status
+  old_sector.extend([3, 0, 0xfc, 0xff, layout.valid_status, 'o', 'l', 'd'])
+  old_sector.grow_to(64, 0xff)
+
+  // An earlier queue was wiped, by zeroing the start of this sector or all of it.
+  var used = Chip.new(shape)
+  with Flash = edit used {
+    Flash.program(64, old_sector)
+    Flash.program(64, List.filled(each(1, 64), u8(0)))
+  }
+
+  // Nothing is lost on a chip that's refused, since nothing is accepted.
+  var queue = with Flash = edit used { Queue.open() } catch Unreadable.damaged_at(64) { return }
+  with Flash = edit used { _ = queue.append(numbered(0)) }
+  used.power_on_for(1, :bits(old_sector))
+  with Flash = edit used { expect queue.append([u8(1); 38]) fails PowerCut {} }
+  expect drain_image(shape, used.image) == [numbered(0)]
+}
+
+// A 0 in the stamp would hide the newest sector, and one in the status would hide its release.
+test "a scan reports a stray 0 in the newest sector's header" {
+  wrapped = wrapped_chip()
+  for bit in 0..8 * sector_header_size {
+    var image = copy wrapped.image
+    image[48 + bit / 8] &= ~u8(1 << (bit % 8))
+    is_release = bit == 8 * layout.sector_status_at
+    if image == wrapped.image or is_release { continue }
+    expect drain_image(wrapped.shape, image) fails :damaged_at(48)
+  }
+}
+
+test "a scan reports a record whose header is wiped, in any sector" {
+  at = each(21, 42, 85)
+  var image = sample_image()
+  image[at..at + record_header_size].fill(0xff)
+  expect drain_image(small, image) fails :damaged_at(address) and address == at
+}
