@@ -44,6 +44,9 @@ pub fn open(edit chip: Chip) -> Queue {
   claim ring.reads_show(old chip.shape, old chip.image)
     and if is_sound(chip) { succeeds or fails PowerCut(_) }
 
+  // No other chip opens, so the claims below cover every queue that a caller can get.
+  claim ring.reads_show(old chip.shape, old chip.image) and if succeeds { is_sound(chip) }
+
   calls.open(edit chip)
 }
 

@@ -1,6 +1,6 @@
-// Puts the rules in proved.stet together: in any run from a new chip, through any power cuts, the
-// queue agrees with a plain list. That claim is only about what a caller sees, so it doesn't depend
-// on contents.stet having the right idea of the chip.
+// Puts the rules in proved.stet together: in any run from an empty queue, through any power cuts,
+// the queue agrees with a plain list. That claim is only about what a caller sees, so it doesn't
+// depend on contents.stet having the right idea of the chip.
 
 import ./chip { Chip, Tear }
 import ./flash { Geometry, PowerCut }
@@ -17,9 +17,26 @@ pub data Spell { operations: Size, tear: Tear, steps: List<Step> }
 pub fn agrees_with_a_list(shape: Geometry, spells: [Spell]) -> Bool {
   claim about_calls() and succeeds and result
 
-  var chip = proved.new_chip(shape), book = Book {}
+  var chip = proved.new_chip(shape)
+  run_from_empty(edit chip, spells)
+}
+
+// The same for a chip with any bytes on it, if it opens as an empty queue.
+pub fn used_chip_agrees_with_a_list(edit chip: Chip, spells: [Spell]) -> Bool {
+  claim about_calls() and succeeds and result
+
+  queue = proved.open(edit chip) catch _ { return true }
+  queue.owed > 0 or run_from_empty(edit chip, spells)
+}
+
+fn run_from_empty(edit chip: Chip, spells: [Spell]) -> Bool {
+  spec applies = proved.is_sound(old chip) and proved.owed(old chip).size == 0
+
+  claim about_calls() and if applies { succeeds and result }
+
+  var book = Book {}
   for spell in spells {
-    invariant about_calls() and book.allows(chip)
+    invariant about_calls() and if applies { book.allows(chip) }
 
     chip.power_on_for(spell.operations, spell.tear)
     is_right = book.run(edit chip, spell.steps) catch PowerCut {} { continue }
