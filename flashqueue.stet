@@ -105,7 +105,8 @@ internal spec fn Queue.turn_for(self, report_size: Int) -> Int {
 
 spec fn wrote_nothing() -> Bool { Flash.program never called and Flash.erase never called }
 
-// Scans the chip to find where things stood. A chip with no queue on it gives an empty one.
+// Scans the chip to find where things stood. A chip with no queue on it gives an empty one, unless
+// it holds data that a torn erase could turn into a sector's header, such as zeros.
 pub fn Queue.open() -> Queue fails PowerCut | Unreadable uses Flash {
   // The scan only reads, so a power cut during it can do no harm.
   claim never uses Flash.program

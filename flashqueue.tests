@@ -280,19 +280,34 @@ test "a torn erase of old data costs no accepted report, and brings back no old 
   old_sector.extend([3, 0, 0xfc, 0xff, layout.valid_status, 'o', 'l', 'd'])
   old_sector.grow_to(64, 0xff)
 
-  // An earlier queue was wiped, by zeroing the start of this sector or all of it.
-  var used = Chip.new(shape)
-  with Flash = edit used {
-    Flash.program(64, old_sector)
-    Flash.program(64, List.filled(each(1, 64), u8(0)))
-  }
+  // A torn erase could undo a wipe that only cleared bits, so that chip is refused.
+  var image = List.filled(shape.size(), u8(0xff))
+  image[64..128].copy_from(old_sector)
+  image[64..64 + each(1, 64)].fill(0)
+  expect drain_image(shape, image) fails :damaged_at(64)
 
-  // Nothing is lost on a chip that's refused, since nothing is accepted.
-  var queue = with Flash = edit used { Queue.open() } catch Unreadable.damaged_at(64) { return }
+  // It can't take away a 1 that no header has.
+  image[64] = 0x80
+  var used = Chip.from_image(shape, image) else panic("wrong size")
+  var queue = with Flash = edit used { Queue.open() }
   with Flash = edit used { _ = queue.append(numbered(0)) }
   used.power_on_for(1, :bits(old_sector))
   with Flash = edit used { expect queue.append([u8(1); 38]) fails PowerCut {} }
   expect drain_image(shape, used.image) == [numbered(0)]
+}
+
+test "a sector of zeros is refused until it's erased, and the other sectors keep their reports"
+    with Flash = Chip.new(small) {
+  reports = List.filled_by(each(0, 3), numbered)
+  var queue = Queue.open()
+  for report in reports { _ = queue.append(report) }
+
+  Flash.program(128, [u8(0); 64])
+  expect Queue.open() fails :damaged_at(128)
+
+  Flash.erase(2)
+  queue = Queue.open()
+  expect queue.drain() == reports
 }
 
 // A 0 in the stamp would hide the newest sector, and one in the status would hide its release.

@@ -27,7 +27,13 @@ pub const delivered_status: u8 = 0b1111_1100
 pub const next_released_status: u8 = 0b1111_1110
 
 // What a sector's header says. The lap counts trips around the ring.
-pub type SectorState = unused | in_use(u32) | next_released(u32) | other_geometry
+pub type SectorState =
+  | unused
+  | in_use(u32)
+  | next_released(u32)
+  | other_geometry
+  // It has a 0 that no power cut could have left, and a torn erase could make a header of it.
+  | damaged
 
 // What's found where a record may start. The numbers are the size of its report.
 pub type RecordState =
@@ -54,12 +60,18 @@ pub fn sector_header(shape: Geometry, lap: u32) -> [u8; sector_header_size] {
 }
 
 pub fn sector_state(shape: Geometry, header: [u8; sector_header_size]) -> SectorState {
-  found = header.load_le64(4)
-  if header.load_le32(0) != magic or header.load_le64(12) != ~found { return :unused }
+  found_magic = header.load_le32(0)
+  (found, complement) = (header.load_le64(4), header.load_le64(12))
+  has_extra_one = (found_magic & ~magic) != 0 or (found & complement) != 0
+  if has_extra_one { return :unused }
+  if found_magic != magic or complement != ~found { return :damaged }
 
   lap = u32.wrap(found)
   if found != stamp(shape, lap) { return :other_geometry }
-  if header[sector_status_at] == next_released_status { :next_released(lap) } else { :in_use(lap) }
+
+  status = header[sector_status_at]
+  if status == erased_byte { return :in_use(lap) }
+  if status == next_released_status { :next_released(lap) } else { :damaged }
 }
 
 pub fn record_header(size: u16) -> [u8; record_header_size] {

@@ -29,5 +29,9 @@ test "a sector's header says how the sector is used" {
 
   header[sector_status_at] = next_released_status
   expect sector_state(shape, header) == :next_released(7)
-  expect sector_state(shape, [each(u8(0), 0xff); sector_header_size]) == :unused
+  expect sector_state(shape, [0xff; sector_header_size]) == :unused
+
+  header[sector_status_at] = 0xfd
+  expect sector_state(shape, header) == :damaged
+  expect sector_state(shape, [0; sector_header_size]) == :damaged
 }

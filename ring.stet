@@ -255,6 +255,7 @@ pub fn find_span(shape: Geometry) -> Span? {
     (lap, sectors_kept) = match sector_state_of(shape, sector) {
       :unused => continue
       :other_geometry => fail Unreadable.other_geometry
+      :damaged => fail Unreadable.damaged_at(sector * shape.sector_size)
       :in_use(lap) => (lap, Int(shape.sector_count))
       :next_released(lap) => (lap, shape.sector_count - 1)
     }

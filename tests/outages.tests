@@ -131,11 +131,13 @@ test "the power is cut at every operation of a workload" {
   expect operations > 100
 }
 
-// The proofs start from an erased chip, so they don't cover this one's first lap.
 test "the power is cut at every operation on a chip that held other data" {
   shape = Geometry { sector_size: 64, sector_count: 3 }
   var rng = random.new(7)
-  image = each(List.filled(shape.size(), u8(0)), rng.bytes(shape.size()))
+
+  // A sector of nothing but zeros would be refused, so each of these has one bit set.
+  mostly_zeros = List.filled_by(shape.size(), at => if at % 64 == 0 { u8(0x80) } else { 0 })
+  image = each(mostly_zeros, rng.bytes(shape.size()))
   tear = tears[each(0..tears.size)]
   steps = workload()
   var operations = 0
