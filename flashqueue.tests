@@ -328,3 +328,14 @@ test "a scan reports a record whose header is wiped, in any sector" {
   image[at..at + record_header_size].fill(0xff)
   expect drain_image(small, image) fails :damaged_at(address) and address == at
 }
+
+test "a delivery reports a stray 0 after the last record of an older sector"
+    with Flash = Chip.new(small) {
+  var queue = Queue.open()
+  first = queue.append("Daisy")
+  _ = queue.append([u8(1); 38])
+
+  Flash.program(63, [0xfe])
+  expect queue.mark_delivered(first) fails :damaged_at(31)
+  expect Queue.open() fails :damaged_at(31)
+}

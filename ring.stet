@@ -175,6 +175,9 @@ pub fn next_owed(shape: Geometry, edit cursor: Place, last_turn: Turn) -> Record
     size: u16 = match state {
       :blank => {
         if place.turn == last_turn { return none }
+
+        // If a record's header was wiped, the reports after it would be passed over.
+        if not is_blank_from(shape, place) { fail Unreadable.damaged_at(place.address(shape)) }
         cursor = first_place(place.turn + 1)
         continue
       }
