@@ -217,7 +217,7 @@ pub spec fn has_headers(shape: Geometry, image: [u8], first: Int, last: Int) -> 
 pub spec fn has_safe_header(shape: Geometry, sector: [u8]) -> Bool {
   opaque
 
-  claim if result { header_state(shape, sector) is not :other_geometry }
+  claim result == (header_state(shape, sector) is not :other_geometry | :damaged)
 
   status = header_of(sector)[layout.sector_status_at]
   layout.is_spoiled(header_of(sector))
@@ -225,16 +225,20 @@ pub spec fn has_safe_header(shape: Geometry, sector: [u8]) -> Bool {
       and (status == erased_byte or status == layout.next_released_status))
 }
 
-// What's true of a chip that was erased once, and has since seen only the queue and power cuts.
+// Each of the first few sectors has a safe header.
+pub spec fn has_safe_headers(shape: Geometry, image: [u8], count: Int) -> Bool {
+  every index in 0..count { has_safe_header(shape, sector_of(shape, image, index)) }
+}
+
+// What a chip needs in order to open. It's true of an erased one, and neither the queue nor a power
+// cut makes it false.
 pub spec fn is_sound(shape: Geometry, image: [u8]) -> Bool {
   last = newest(shape, image)
   first = first_kept(shape, image, last)
   image.size == shape.size()
     and has_headers(shape, image, first, last)
     and has_sound_records(shape, image, first, last)
-    and every index in 0..shape.sector_count {
-      has_safe_header(shape, sector_of(shape, image, index))
-    }
+    and has_safe_headers(shape, image, shape.sector_count)
 }
 
 // Whether a report is the one that a sector holds at its offset, in a record that's marked valid.

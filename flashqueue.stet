@@ -117,11 +117,11 @@ pub fn Queue.open() -> Queue fails PowerCut | Unreadable uses Flash {
 }
 
 internal fn Queue.scan(shape: Geometry) -> Queue {
-  // It finds where things stood, and reports no damage on a sound chip.
+  // It finds where things stood, and opens a sound chip and no other.
   claim every image: List<u8> {
     if reads_show(shape, image) {
       if succeeds {
-        result.matches(shape, image)
+        result.matches(shape, image) and contents.is_sound(shape, image)
       } else {
         fails PowerCut(_) or not contents.is_sound(shape, image)
       }
@@ -130,6 +130,11 @@ internal fn Queue.scan(shape: Geometry) -> Queue {
 
   span = ring.find_span(shape) else return Queue { shape }
   ring.check_headers(shape, span)
+  prove every image: List<u8> {
+    if reads_show(shape, image) { contents.has_headers(shape, image, span.first, span.last) }
+  } by {
+    contents.newest_has_its_header(shape, image)
+  }
 
   var cursor = ring.first_place(span.first), tail: Record? = none, owed: Size = 0
   while ring.next_owed(shape, edit cursor, span.last) is some(record) {
@@ -141,6 +146,7 @@ internal fn Queue.scan(shape: Geometry) -> Queue {
         owed <= all.size
           and cursor.owed_until(shape, image, span.last) == all[owed..]
           and cursor.is_in_step(shape, image)
+          and contents.has_sound_records(shape, image, span.first, cursor.turn - 1)
           and if tail is some(first) { owed > 0 and first.is_for(all[0]) } else { owed == 0 }
       }
     }

@@ -129,6 +129,9 @@ pub proof fn torn_sector_header_is_harmless(
   require is_torn_from(found, sector_header(shape, lap))
 
   claim sector_state(shape, found) is :unused or found == sector_header(shape, lap)
+
+  sector_header_reads_back(shape, lap)
+  setting_bits_spoils_a_header(shape, sector_header(shape, lap), found)
 }
 
 // Setting bits in a sector's header spoils it, unless it leaves all but the status as it was. So a

@@ -155,6 +155,13 @@ pub fn next_owed(shape: Geometry, edit cursor: Place, last_turn: Turn) -> Record
     }
   }
 
+  // It leaves no damaged sector behind.
+  claim every image: List<u8> {
+    if succeeds and reads_show(shape, image) and (old cursor).is_in_step(shape, image) {
+      has_sound_records(shape, image, old cursor.turn, cursor.turn - 1)
+    }
+  }
+
   loop {
     decreases (last_turn - cursor.turn, shape.sector_size - cursor.offset)
     invariant every image: List<u8> {
@@ -167,6 +174,7 @@ pub fn next_owed(shape: Geometry, edit cursor: Place, last_turn: Turn) -> Record
     invariant every image: List<u8> {
       if reads_show(shape, image) and (old cursor).is_in_step(shape, image) {
         cursor.is_in_step(shape, image)
+          and has_sound_records(shape, image, old cursor.turn, cursor.turn - 1)
       }
     }
 
@@ -241,6 +249,7 @@ pub fn find_span(shape: Geometry) -> Span? {
     if reads_show(shape, image) {
       if succeeds {
         ends_at(result, shape, image, contents.newest(shape, image))
+          and contents.has_safe_headers(shape, image, shape.sector_count)
       } else {
         fails PowerCut(_) or not contents.is_sound(shape, image)
       }
@@ -252,6 +261,7 @@ pub fn find_span(shape: Geometry) -> Span? {
     invariant every image: List<u8> {
       if reads_show(shape, image) {
         ends_at(span, shape, image, contents.newest_among(shape, image, sector))
+          and contents.has_safe_headers(shape, image, sector)
       }
     }
 

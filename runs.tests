@@ -14,4 +14,8 @@ test "the proved run doesn't panic" (seed: u32) {
   }
 
   expect agrees_with_a_list(shape, spells)
+
+  var used = Chip.from_image(shape, rng.bytes(shape.size())) else panic("wrong size")
+  expect used_chip_agrees_with_a_list(edit used, spells)
+  expect used.erase_counts.all(count => count > 0)
 }

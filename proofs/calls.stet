@@ -45,6 +45,11 @@ pub fn mark_delivered(edit chip: Chip, edit queue: Queue, id: Int, marked: Proof
   spec applies = not old queue.is_interrupted
     and if is_oldest { is_marked(old queue, old chip.image, marked) }
 
+  // This is a step toward the next claim, which otherwise takes a long search.
+  claim every ring.read_bytes(address, found) returned _ {
+    address + found.size <= old chip.image.size
+  }
+
   // It reads only after it has written. This meets the condition of the claims in ring.stet.
   claim every ring.read_bytes(address, found) returned _ {
     if applies {
@@ -60,6 +65,7 @@ pub fn mark_delivered(edit chip: Chip, edit queue: Queue, id: Int, marked: Proof
     unfold Queue.mark_delivered
     unfold ring.next_owed
     unfold ring.record_state_at
+    unfold ring.is_blank_from
     unfold ring.read_bytes
   }
 
