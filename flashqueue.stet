@@ -105,6 +105,10 @@ internal spec fn Queue.turn_for(self, report_size: Int) -> Int {
 
 spec fn wrote_nothing() -> Bool { Flash.program never called and Flash.erase never called }
 
+spec fn chip_lost_power() -> Bool {
+  Flash.read failed PowerCut or Flash.program failed PowerCut or Flash.erase failed PowerCut
+}
+
 // Scans the chip to find where things stood. A chip with no queue on it gives an empty one, unless
 // it holds data that a torn erase could turn into a sector's header, such as zeros.
 pub fn Queue.open() -> Queue fails PowerCut | Unreadable uses Flash {
@@ -112,6 +116,7 @@ pub fn Queue.open() -> Queue fails PowerCut | Unreadable uses Flash {
   claim never uses Flash.program
   claim never uses Flash.erase
   claim terminates
+  claim (fails PowerCut(_)) == chip_lost_power()
 
   Queue.scan(Flash.geometry())
 }
@@ -174,6 +179,7 @@ pub fn Queue.append(edit self, report: [u8]) -> Int fails Refusal | PowerCut | M
   claim if fails Refusal(_) { wrote_nothing() and identical(self, old self) }
   claim if old @tail is none { never fails Refusal.full }
   claim if succeeds { ring.write_record(report: report) returned _ }
+  claim (fails PowerCut(_)) == chip_lost_power()
   claim if fails PowerCut(_) { @is_interrupted }
   claim if old @is_interrupted { fails MustReopen(_) and wrote_nothing() and @is_interrupted }
 
@@ -245,6 +251,7 @@ internal fn Queue.place_for(self, report_size: Size) -> Place fails Refusal {
 pub fn Queue.oldest(self) -> Report? fails PowerCut | MustReopen uses Flash {
   claim never uses Flash.program
   claim never uses Flash.erase
+  claim (fails PowerCut(_)) == chip_lost_power()
   claim if @is_interrupted { fails MustReopen(_) }
 
   if @is_interrupted { fail MustReopen {} }
@@ -270,6 +277,16 @@ pub fn Queue.mark_delivered(edit self, id: Int) fails NotOldest | PowerCut | Unr
     succeeds or fails PowerCut(_) or fails Unreadable(_)
   }
 
+  // A repeated acknowledgment is let by, and one that comes too soon is never taken as done.
+  claim if not old @is_interrupted and old @head is some(head) {
+    first_undelivered = (old @tail?.place else head).id(old @shape)
+    if 0 <= id < first_undelivered {
+      succeeds
+    } else {
+      (old self).is_oldest(id) or fails NotOldest(_)
+    }
+  }
+
   // It moves on to the next report that the chip owes, and reports no damage where there's none.
   claim if (old self).is_oldest(id) and old @tail is some(tail) and old @head is some(head) {
     every image: List<u8> {
@@ -287,6 +304,7 @@ pub fn Queue.mark_delivered(edit self, id: Int) fails NotOldest | PowerCut | Unr
     }
   }
 
+  claim (fails PowerCut(_)) == chip_lost_power()
   claim if fails PowerCut(_) { @is_interrupted }
   claim if old @is_interrupted { fails MustReopen(_) and wrote_nothing() and @is_interrupted }
 
