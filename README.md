@@ -35,7 +35,7 @@ That's demo/basic.stet. It prints that the power failed, and sends Daisy's and C
 
 | Call | What it does |
 |-|-|
-| `Queue.open()` | Scans the chip to find where things stood. |
+| `Queue.open()` | Scans the chip to find where things stood, or fails with `:damaged_at` or `:other_geometry`. |
 | `queue.append(bytes)` | Accepts a report and returns its id, or fails with `:full`, `:too_large` or `:worn_out`. |
 | `queue.oldest()` | Returns the oldest report that's owed, with its id, or none. |
 | `queue.mark_delivered(id)` | Marks that report delivered. An earlier id does nothing, and a later one fails. |
@@ -46,8 +46,9 @@ That's demo/basic.stet. It prints that the power failed, and sends Daisy's and C
 | `chip.erase_counts` | How often each sector has been erased. |
 
 - **After a `PowerCut`, open the queue again.** A report that was being appended is then either there whole or not there, so appending it again may queue it twice, under two ids.
-- **Ids only grow,** and last across restarts, so a receiver spots a repeat by remembering the last id that it got.
-- **Keep one open queue for each chip.** The queue reaches the chip through the `Flash` port in flash.stet, which a driver of your own can provide.
+- **Ids only grow,** and last across restarts, so a receiver spots a repeat by remembering the last id that it got. They start again if you erase the whole chip, so the receiver then has to forget that id.
+- **Erase a chip of zeros before its first use,** by `Flash.erase` of each sector. `Queue.open` fails with `:damaged_at` on any old data that a torn erase could turn into a sector's header. If the chip already has a queue, erase just the sectors that hold only zeros.
+- **Keep one open queue for each chip,** since two would write over each other's reports. The queue reaches the chip through the `Flash` port in flash.stet, which a driver of your own can provide.
 - A chip has 2 to 16,384 sectors, of 32 to 65,536 bytes each.
 
 ## How it works
@@ -55,25 +56,27 @@ A record takes five bytes more than its report. Its size is written first, then 
 
 A sector is erased only when the ring comes around to it and a new report needs its space. Before that, a bit in the newest sector's header marks it released, so that a half-finished erase can't bring delivered reports back.
 
-demo/parlour.stet passes 300,000 made-up reports through a 64 KiB chip, with some 230 power cuts, a failing uplink and lost acknowledgments. It takes about 40 ms, and erases once for every 88 reports:
+demo/parlour.stet passes 300,000 made-up reports through a 64 KiB chip, with some 200 power cuts, a failing uplink and lost acknowledgments. It takes about 40 ms, and erases once for every 88 reports:
 
     stet build demo/parlour.stet -o tmp/parlour && tmp/parlour
 
 ## What's proved
-These hold for the real queue on a simulated chip that started out erased, of any shape, wherever the power is cut and whichever bits the cut tears.
+These hold for the real queue on any simulated chip that opens, whatever its shape and whatever it held before, wherever the power is cut and whichever bits the cut tears.
 - **An accepted report stays on the chip, intact and in order, until it's marked delivered,** and then never comes back. One whose `append` was cut is there whole or not at all. A cut `mark_delivered` removes its own report or none.
 - `oldest` offers the first report that the chip owes, with the bytes and the id that it was accepted with. It never offers a record that isn't marked valid.
 - Each report's id is larger than that of every report before it, across restarts too.
 - `append` changes no owed report, and erases no sector that holds one. When it adds to a sector, it programs only its own record's bytes.
 - After `Queue.open`, and after any call that isn't cut, the queue's count, its oldest report and its next free place are those on the chip.
-- No cut makes a call report damage. Only a cut can make `Queue.open` or `oldest` fail, or `mark_delivered` with the oldest report's id.
+- An erased chip opens, and no cut makes a call report damage. Only a cut can make a later `Queue.open` or `oldest` fail, or `mark_delivered` with the oldest report's id.
 
-proved.stet claims these of each call, in terms that contents.stet defines. runs.stet joins them up: in any run of appends, deliveries, cuts and restarts, the queue's answers agree with a plain list. The lemmas are in proofs/.
+proved.stet claims these of each call, in terms that contents.stet defines. runs.stet joins them up: in any run of appends, deliveries, cuts and restarts that begins with an empty queue, the queue's answers agree with a plain list. The lemmas are in proofs/.
 
 These hold with any driver:
 - A report is refused only if it's too large for a sector, if it needs the sector of the queue's oldest report, or after 2^32 laps. A refusal writes nothing.
 - A record's size is written before its report, and it's marked valid only after the whole report is written. `append` erases at most one sector, and `mark_delivered` none.
 - Opening the queue and reading a report write nothing. The scan ends whatever is on the chip, as long as the driver's calls do.
+- A call fails with `PowerCut` exactly when one of its reads, programs or erases does.
+- `mark_delivered` with an id that's later than the oldest report's fails, and writes nothing.
 - Once a cut has interrupted `append` or `mark_delivered`, that queue refuses to append, offer or mark anything.
 - No index, conversion or arithmetic in the package goes out of range, apart from the counters named below.
 
@@ -81,12 +84,14 @@ The chip's program only clears bits that it was asked to, and its erase only set
 
 ### Where the proofs stop
 - The first list is about `Chip`, with one open queue and nothing else writing to it. A driver of your own has to behave as flash.stet says, and nothing checks that.
-- It doesn't cover a chip that started with other data on it, or one that's been damaged.
-- There's no checksum, so a bit that a real chip lost by itself could go unnoticed. Damage to the newest sector's header can look like a torn erase. Its reports are then lost without a word, and their ids are used again.
+- They're about calls that return or fail, so they don't rule out a panic.
+- A chip that opens is safe from then on, but may have lost something before. There's no checksum, so a bit that changed by itself can alter a report or its status unnoticed. If one turns to 1 in the newest sector's header, that looks like a torn erase. The sector's reports are then lost without a word, and their ids are used again.
+- An image that's opened with the wrong geometry looks empty if none of its headers is at the start of a sector, as can happen after a cut in sector 0's erase.
 
 ## What's only tested
-- That reports survive cuts on a chip that held zeros or random bytes (tests/outages.tests, which also cuts the power at every operation on an erased one).
-- That damage is reported: a missing or stale header in an older sector, a bad size or status, a stray bit in free space, or another geometry (flashqueue.tests).
+- That the chip fails only when an outage has been staged (chip.tests), and that the queue never panics or gives it an address that's off the chip (runs.tests, and tests/outages.tests, which cuts the power at every operation).
+- That a chip of random bytes opens.
+- Which error and address each kind of damage gives: a missing or stale header in an older sector, a stray 0 in a header or in free space, a bad or wiped size or status, or another geometry (flashqueue.tests).
 - That a sector is erased only to be reused, once for each lap (tests/capacity.tests), and that a cut doesn't repeat an erase that had finished.
 - That a saved image opens again.
 - That it copes with half a million reports, and with a chip of 1 GiB (test/full_size.stet).
