@@ -169,7 +169,6 @@ pub proof fn delivery(shape: Geometry, was: [u8]) {
   contents.first_in_turns(shape, was, first, last)
   prove sector_was[status_at] == layout.valid_status
   prove was.get(status_address(shape, owed[0])) == layout.valid_status
-  prove now == was.with_item_at(status_address(shape, owed[0]), layout.delivered_status)
   delivery_in_sector(sector_was, sector_now, turn, sector_header_size)
   later_records_are_kept(sector_was, sector_now, turn, owed[0].end())
   records_change(shape, was, now, turn)
@@ -362,9 +361,7 @@ proof fn half_started_header(shape: Geometry, was: [u8], now: [u8], lap: u32) {
   if layout.is_torn_from(header_of(now), header_of(was)) {
     layout.setting_bits_spoils_a_header(shape, header_of(was), header_of(now))
   } else {
-    layout.sector_header_reads_back(shape, lap)
     layout.torn_sector_header_is_harmless(shape, lap, header_of(now))
-    layout.setting_bits_spoils_a_header(shape, layout.sector_header(shape, lap), header_of(now))
   }
 }
 
