@@ -21,6 +21,15 @@ pub type Unreadable = ring.Unreadable
 // saw.
 pub data Report { id: Int, bytes: List<u8> }
 
+// A run of owed reports, in order. If it was read after an id that's owed, it follows that id, and
+// a receiver has to ignore it unless it has kept that report.
+pub data Batch { reports: List<Report>, follows: Int? }
+
+pub type ReportLimit = Int where it >= 1
+
+// This counts only the reports' own bytes.
+pub type ByteLimit = Int where it >= 0
+
 // Why a report wasn't accepted. Nothing was written.
 pub type Refusal = full | too_large | worn_out
 
@@ -39,6 +48,22 @@ pub data NotOldest { id: Int }
 
 NotOldest is Shown {
   fn text(self) -> Text { "{@id} isn't the id of the oldest report that's owed" }
+}
+
+// This isn't an owed report's id, or an old one that `mark_delivered` would let by as a repeat.
+pub data UnknownId { id: Int }
+
+UnknownId is Shown {
+  fn text(self) -> Text { "{@id} isn't the id of a report that's owed, or an old id" }
+}
+
+// The report that a batch would start with is larger than the byte limit by itself.
+pub data OverLimit { id: Int, size: Size }
+
+OverLimit is Shown {
+  fn text(self) -> Text {
+    "report {@id} has {@size} bytes, which is over the batch's limit"
+  }
 }
 
 // An earlier call failed partway, so this queue may not match the chip. Open a new one.
@@ -310,7 +335,7 @@ pub fn Queue.mark_delivered(edit self, id: Int) fails NotOldest | PowerCut | Unr
 
   if @is_interrupted { fail MustReopen {} }
   head = @head else fail NotOldest { id }
-  if 0 <= id < (@tail?.place else head).id(@shape) { return }
+  if @is_old(id) { return }
   tail = @tail else fail NotOldest { id }
   if id != tail.place.id(@shape) { fail NotOldest { id } }
 
@@ -324,4 +349,77 @@ pub fn Queue.mark_delivered(edit self, id: Int) fails NotOldest | PowerCut | Unr
   @tail = next
   @owed -= 1
   @is_interrupted = false
+}
+
+// Whether an id comes before every report that's owed or still to be appended.
+fn Queue.is_old(self, id: Int) -> Bool {
+  @head is some(head) and 0 <= id < (@tail?.place else head).id(@shape)
+}
+
+// Returns the longest run of owed reports that keeps both limits. It starts just after the report
+// whose id is `after`, or at the oldest if that id is old or left out. So it's only empty if
+// nothing is owed from there on.
+pub fn Queue.read_batch(
+  edit self,
+  most_reports: ReportLimit,
+  most_bytes: ByteLimit,
+  after: Int? = none,
+) -> Batch fails UnknownId | OverLimit | PowerCut | Unreadable | MustReopen uses Flash {
+  if @is_interrupted { fail MustReopen {} }
+  @gather(most_reports, most_bytes, after) catch Unreadable(damage) {
+    // A report that was accepted from here on would be on a chip that won't open.
+    @is_interrupted = true
+    fail damage
+  }
+}
+
+fn Queue.gather(self, most_reports: ReportLimit, most_bytes: ByteLimit, after: Int?) -> Batch {
+  previous = if after is some(id) { @find(id) } else { none }
+  var next = if previous is some(record) { @owed_after(record) } else { @tail }
+  var reports = List<Report>(), room = most_bytes
+  while next is some(record) {
+    id = record.place.id(@shape)
+    if record.size > room {
+      if reports.is_empty() { fail OverLimit { id, size: record.size } }
+      break
+    }
+
+    reports.push(Report { id, bytes: ring.read_report(@shape, record) })
+    room -= record.size
+    if reports.size == most_reports { break }
+
+    // A batch that starts at the oldest report can check the count, as `mark_delivered` does.
+    following = @owed_after(record)
+    if previous is none and (following is none) != (reports.size == @owed) {
+      fail Unreadable.damaged_at(record.end().address(@shape))
+    }
+
+    next = following
+  }
+
+  Batch { reports, follows: if previous is none { none } else { after } }
+}
+
+// Returns the record of an id that's owed, or none for one that's old.
+fn Queue.find(self, id: Int) -> Record? {
+  if @is_old(id) { return none }
+  head = @head else fail UnknownId { id }
+  tail = @tail else fail UnknownId { id }
+  if id == tail.place.id(@shape) { return tail }
+
+  turn = id / @shape.sector_size
+  if id < 0 or turn < tail.place.turn or turn > head.turn { fail UnknownId { id } }
+  start = if turn == tail.place.turn { tail.end() } else { ring.first_place(turn) }
+  ring.find_owed(@shape, start, id % @shape.sector_size) else fail UnknownId { id }
+}
+
+// Returns the next record that's owed after this one.
+fn Queue.owed_after(self, record: Record) -> Record? {
+  head = @head else panic("a queue that has a record has a head")
+  var cursor = record.end()
+  next = ring.next_owed(@shape, edit cursor, head.turn)
+
+  // If a header in the newest sector was wiped, the reports after it would be passed over.
+  if next is none and cursor != head { fail Unreadable.damaged_at(cursor.address(@shape)) }
+  next
 }

@@ -204,6 +204,26 @@ pub fn next_owed(shape: Geometry, edit cursor: Place, last_turn: Turn) -> Record
   }
 }
 
+// Returns the owed record at an offset of one sector, if there is one. A report's bytes can look
+// like a record, so this has to walk there from `start`, where one is known to begin.
+pub fn find_owed(shape: Geometry, start: Place, offset: Offset) -> Record? {
+  require start.offset <= shape.sector_size
+
+  var cursor = start
+  while cursor.offset <= offset {
+    decreases shape.sector_size - cursor.offset
+
+    record = next_owed(shape, edit cursor, start.turn) else {
+      if is_blank_from(shape, cursor) { return none }
+      fail Unreadable.damaged_at(cursor.address(shape))
+    }
+
+    if record.place.offset == offset { return record }
+  }
+
+  none
+}
+
 pub fn record_state_at(shape: Geometry, place: Place) -> layout.RecordState {
   claim every image: List<u8> {
     if succeeds and reads_show(shape, image) {

@@ -1,0 +1,151 @@
+// Reads and acknowledges batches, on chips whose ids are known.
+
+import flashqueue { Batch, Chip, Geometry, MustReopen, OverLimit, PowerCut, Queue, UnknownId }
+import flashqueue/flash { Flash }
+
+const small = Geometry { sector_size: 64, sector_count: 3 }
+const no_limit = Int.max_value()
+
+// Appends reports 21 and 36 to sector 0, 85 and 110 to sector 1, and 149 to sector 2.
+fn five_reports() -> Queue {
+  var queue = Queue.open()
+  ids = [10, 10, 20, 0, 10].map(size => queue.append(List.filled(size, u8(size))))
+  expect ids == [21, 36, 85, 110, 149]
+  queue
+}
+
+fn ids(batch: Batch) -> List<Int> { batch.reports.map(report => report.id) }
+
+test "a batch is the longest run that keeps both limits" with Flash = Chip.new(small) {
+  var queue = five_reports()
+  image = copy Flash.image
+  (most_reports, most_bytes, expected): (Int, Int, List<Int>) = each(
+    (10, 40, [21, 36, 85, 110]),
+    (10, 39, [21, 36]),
+    (3, 40, [21, 36, 85]),
+    (1, 10, [21]),
+    (no_limit, no_limit, [21, 36, 85, 110, 149]),
+  )
+
+  batch = queue.read_batch(most_reports, most_bytes)
+  expect ids(batch) == expected and batch.follows is none
+  for i, report in batch.reports {
+    size = [10, 10, 20, 0, 10][i]
+    expect report.bytes == List.filled(size, u8(size))
+  }
+
+  expect Flash.image == image and queue.owed == 5
+}
+
+test "a batch starts after an owed id, and follows it" with Flash = Chip.new(small) {
+  var queue = five_reports()
+  batch = queue.read_batch(10, 100, after: 36)
+  expect ids(batch) == [85, 110, 149] and batch.follows == 36
+  expect ids(queue.read_batch(10, 0, after: 85)) == [110]
+  expect queue.read_batch(10, 100, after: 149) == Batch { reports: [], follows: 149 }
+
+  expect queue.append("Daisy") == 164
+  expect ids(queue.read_batch(10, 100, after: 149)) == [164]
+}
+
+test "a batch after an old id starts at the oldest report, and follows nothing"
+    with Flash = Chip.new(small) {
+  var queue = five_reports()
+  for id in [21, 36] { queue.mark_delivered(id) }
+  batch = queue.read_batch(10, 100, after: each(0, 21, 36, 37, 84))
+  expect ids(batch) == [85, 110, 149] and batch.follows is none
+}
+
+test "an id that's neither owed nor old is refused" with Flash = Chip.new(small) {
+  var queue = five_reports()
+  after = each(37, 150, -1, 64, 164, 192 + 21, no_limit, Int.min_value())
+  expect queue.read_batch(10, 100, after) fails UnknownId { id } and id == after
+  expect queue.read_batch(10, 100).reports.size == 5
+}
+
+test "a queue that owes nothing gives an empty batch" with Flash = Chip.new(small) {
+  var queue = Queue.open()
+  nothing = Batch { reports: [], follows: none }
+  expect queue.read_batch(1, 0) == nothing
+  expect queue.read_batch(1, 0, after: 0) fails UnknownId { id: 0 }
+
+  queue.mark_delivered(queue.append("Daisy"))
+  expect queue.read_batch(1, 0, after: each(21, 30)) == nothing
+  expect queue.read_batch(1, 0, after: 31) fails UnknownId { id: 31 }
+}
+
+test "a first report that's over the byte limit is named" with Flash = Chip.new(small) {
+  var queue = five_reports()
+  expect queue.read_batch(10, 19, after: 36) fails OverLimit { id: 85, size: 20 }
+  expect queue.read_batch(10, 0) fails OverLimit { id: 21, size: 10 }
+  expect ids(queue.read_batch(10, 20, after: 36)) == [85, 110]
+}
+
+test "a report whose bytes look like a record has no id inside it" with Flash = Chip.new(small) {
+  var queue = Queue.open()
+  expect queue.append([0x00, 0x00, 0xff, 0xff, 0xfe]) == 21 and queue.append("x") == 31
+  image = copy Flash.image
+  expect queue.read_batch(10, 100, after: 26) fails UnknownId { id: 26 }
+  expect Flash.image == image
+}
+
+test "a batch passes over a half-written record" with Flash = Chip.new(small) {
+  var queue = Queue.open()
+  expect queue.append([u8(1); 10]) == 21
+  Flash.power_on_for(1, :first_bytes(3))
+  expect queue.append([u8(2); 10]) fails PowerCut {}
+  Flash.power_on()
+  expect queue.read_batch(10, 13) fails MustReopen {}
+
+  queue = Queue.open()
+  expect queue.append([u8(3); 3]) == 51
+  expect ids(queue.read_batch(10, 13)) == [21, 51]
+  expect queue.read_batch(10, 13, after: 36) fails UnknownId { id: 36 }
+}
+
+test "a cut in reading a batch leaves the queue open, as one in `oldest` does"
+    with Flash = Chip.new(small) {
+  var queue = five_reports()
+  Flash.power_on_for(each(0..8), :nothing)
+  expect queue.read_batch(10, 100, after: 36) fails PowerCut {}
+  Flash.power_on()
+  expect ids(queue.read_batch(10, 100, after: 36)) == [85, 110, 149]
+}
+
+// Changes the chip behind the queue's back. On lap 0, an id is an address.
+fn overwrite(address: Size, bytes: [u8]) {
+  start = address / 64 * 64
+  var sector = [u8(0); 64]
+  Flash.read(start, edit sector)
+  sector[address - start..][..bytes.size].copy_from(bytes)
+  Flash.erase(address / 64)
+  Flash.program(start, sector)
+}
+
+test "damage that a batch meets stops the queue" with Flash = Chip.new(small) {
+  var queue = five_reports()
+  wiped = List.filled(5, u8(0xff))
+  (address, bytes, after, reported): (Int, List<u8>, Int?, Int) = each(
+    (89, [0], none, 85),      // A bad status on the way.
+    (89, [0], 110, 85),       // The same, on the way to the id.
+    (85, wiped, 36, 85),      // A wiped header in an older sector.
+    (85, wiped, 110, 85),     // The same, on the way to the id.
+    (149, wiped, 85, 149),    // One in the newest sector.
+    (40, [0xfc], none, 164),  // A report that has vanished.
+  )
+
+  overwrite(address, bytes)
+  image = copy Flash.image
+  expect queue.read_batch(10, 100, after) fails :damaged_at(at) and at == reported
+  expect queue.append("Daisy") fails MustReopen {}
+  expect Flash.image == image
+}
+
+test "a report that appears behind the queue's back is damage to a batch"
+    with Flash = Chip.new(small) {
+  _ = five_reports()
+  overwrite(153, [0xff])
+  var queue = Queue.open()
+  overwrite(153, [0xfe])
+  expect queue.read_batch(10, 100) fails :damaged_at(115)
+}
