@@ -66,6 +66,20 @@ OverLimit is Shown {
   }
 }
 
+// An acknowledgment's first id is larger than its last.
+pub data Reversed { first: Int, last: Int }
+
+Reversed is Shown {
+  fn text(self) -> Text { "a batch can't start at {@first} and end at {@last}" }
+}
+
+// An acknowledgment is good, but came before that of an earlier report. Send again from the oldest.
+pub data EarlierOwed { oldest: Int }
+
+EarlierOwed is Shown {
+  fn text(self) -> Text { "report {@oldest} comes before the batch, and is still owed" }
+}
+
 // An earlier call failed partway, so this queue may not match the chip. Open a new one.
 pub data MustReopen {}
 
@@ -398,6 +412,34 @@ fn Queue.gather(self, most_reports: ReportLimit, most_bytes: ByteLimit, after: I
   }
 
   Batch { reports, follows: if previous is none { none } else { after } }
+}
+
+// Marks every owed report from `first` to `last` as delivered, and returns how many that was. After
+// a PowerCut, some of the earliest may have been marked, and the same call marks the rest.
+pub fn Queue.acknowledge(edit self, first: Int, last: Int) -> Size
+    fails Reversed | UnknownId | EarlierOwed | PowerCut | Unreadable | MustReopen uses Flash {
+  if @is_interrupted { fail MustReopen {} }
+  @check_acknowledgment(first, last) catch problem {
+    if problem is PowerCut(_) | Unreadable(_) { @is_interrupted = true }
+    fail problem
+  }
+
+  owed_before = @owed
+  while @tail is some(tail) and tail.place.id(@shape) <= last {
+    @mark_delivered(tail.place.id(@shape)) catch NotOldest { .. } { never }
+  }
+
+  owed_before - @owed
+}
+
+// Sending again wouldn't mend a bad id, so EarlierOwed comes last.
+fn Queue.check_acknowledgment(self, first: Int, last: Int) {
+  if first > last { fail Reversed { first, last } }
+  start = @find(first)
+  _ = @find(last)
+  if start is some(record) and @tail is some(tail) and record != tail {
+    fail EarlierOwed { oldest: tail.place.id(@shape) }
+  }
 }
 
 // Returns the record of an id that's owed, or none for one that's old.

@@ -1,6 +1,9 @@
 // Reads and acknowledges batches, on chips whose ids are known.
 
-import flashqueue { Batch, Chip, Geometry, MustReopen, OverLimit, PowerCut, Queue, UnknownId }
+import flashqueue {
+  Batch, Chip, EarlierOwed, Geometry, MustReopen, OverLimit, PowerCut, Queue, Reversed, Tear,
+  UnknownId,
+}
 import flashqueue/flash { Flash }
 
 const small = Geometry { sector_size: 64, sector_count: 3 }
@@ -68,6 +71,7 @@ test "a queue that owes nothing gives an empty batch" with Flash = Chip.new(smal
   nothing = Batch { reports: [], follows: none }
   expect queue.read_batch(1, 0) == nothing
   expect queue.read_batch(1, 0, after: 0) fails UnknownId { id: 0 }
+  expect queue.acknowledge(0, 0) fails UnknownId { id: 0 }
 
   queue.mark_delivered(queue.append("Daisy"))
   expect queue.read_batch(1, 0, after: each(21, 30)) == nothing
@@ -86,6 +90,7 @@ test "a report whose bytes look like a record has no id inside it" with Flash = 
   expect queue.append([0x00, 0x00, 0xff, 0xff, 0xfe]) == 21 and queue.append("x") == 31
   image = copy Flash.image
   expect queue.read_batch(10, 100, after: 26) fails UnknownId { id: 26 }
+  expect queue.acknowledge(21, 26) fails UnknownId { id: 26 }
   expect Flash.image == image
 }
 
@@ -96,11 +101,14 @@ test "a batch passes over a half-written record" with Flash = Chip.new(small) {
   expect queue.append([u8(2); 10]) fails PowerCut {}
   Flash.power_on()
   expect queue.read_batch(10, 13) fails MustReopen {}
+  expect queue.acknowledge(21, 21) fails MustReopen {}
 
   queue = Queue.open()
   expect queue.append([u8(3); 3]) == 51
   expect ids(queue.read_batch(10, 13)) == [21, 51]
   expect queue.read_batch(10, 13, after: 36) fails UnknownId { id: 36 }
+  expect queue.acknowledge(21, 36) fails UnknownId { id: 36 }
+  expect queue.acknowledge(21, 51) == 2
 }
 
 test "a cut in reading a batch leaves the queue open, as one in `oldest` does"
@@ -148,4 +156,107 @@ test "a report that appears behind the queue's back is damage to a batch"
   var queue = Queue.open()
   overwrite(153, [0xfe])
   expect queue.read_batch(10, 100) fails :damaged_at(115)
+}
+
+test "a refused acknowledgment says why, and writes nothing" with Flash = Chip.new(small) {
+  var queue = five_reports()
+  image = copy Flash.image
+  expect queue.acknowledge(85, 149) fails EarlierOwed { oldest: 21 }
+  expect queue.acknowledge(21, 37) fails UnknownId { id: 37 }
+  expect queue.acknowledge(36, 21) fails Reversed { first: 36, last: 21 }
+
+  // Earlier reports are owed here too, but sending again wouldn't help.
+  expect queue.acknowledge(37, 85) fails UnknownId { id: 37 }
+  expect queue.acknowledge(85, 150) fails UnknownId { id: 150 }
+  expect queue.acknowledge(149, 85) fails Reversed { first: 149, last: 85 }
+
+  expect queue.acknowledge(-1, 21) fails UnknownId { id: -1 }
+  expect queue.acknowledge(21, no_limit) fails UnknownId { id: no_limit }
+  expect Flash.image == image and queue.acknowledge(21, 149) == 5
+}
+
+test "a repeat marks nothing, and an overlap marks what's still owed" with Flash = Chip.new(small) {
+  var queue = five_reports()
+  expect queue.acknowledge(21, 36) == 2
+  image = copy Flash.image
+  expect queue.acknowledge(21, 36) == 0 and Flash.image == image
+  expect queue.acknowledge(21, 110) == 2
+
+  batch = queue.read_batch(10, 100, after: 36)
+  expect ids(batch) == [149] and batch.follows is none
+  expect queue.owed == 1 and queue.oldest()?.id == 149
+}
+
+test "space comes back once a sector is acknowledged, and not once it's read"
+    with Flash = Chip.new(small) {
+  var queue = five_reports()
+  expect queue.read_batch(10, 100).reports.size == 5
+  expect queue.append([u8(7); 38]) fails :full
+
+  expect queue.acknowledge(21, 36) == 2 and Flash.erase_counts == [0, 0, 0]
+  expect queue.append([u8(7); 38]) == 213 and Flash.erase_counts == [1, 0, 0]
+  batch = queue.read_batch(10, 100, after: 21)
+  expect ids(batch) == [85, 110, 149, 213] and batch.follows is none
+}
+
+test "a cut leaves the earliest reports marked, and the same acknowledgment marks the rest" {
+  tear = each(Tear.nothing, :everything)
+  var counts = Set<Int>()
+  for operations in 0..100 {
+    with Flash = Chip.new(small) {
+      var queue = five_reports()
+      Flash.power_on_for(operations, tear)
+      _ = queue.acknowledge(21, 110) catch PowerCut {} {
+        Flash.power_on()
+        expect queue.oldest() fails MustReopen {}
+
+        queue = Queue.open()
+        marked = 5 - queue.owed
+        counts.add(marked)
+        expect ids(queue.read_batch(10, 100)) == [21, 36, 85, 110, 149][marked..]
+        expect queue.acknowledge(21, 110) == 4 - marked
+        expect ids(queue.read_batch(10, 100)) == [149]
+        continue
+      }
+
+      expect counts == Set.of([0, 1, 2, 3, 4])
+      return
+    }
+  }
+
+  panic("the acknowledgment never finished")
+}
+
+test "damage that an acknowledgment meets stops the queue" with Flash = Chip.new(small) {
+  var queue = five_reports()
+  overwrite(89, [0])
+
+  // It's met in finding the last id, or else once the reports before it have been marked.
+  (last, marked) = each((110, 0), (149, 2))
+  expect queue.acknowledge(21, last) fails :damaged_at(85)
+  expect queue.append("Daisy") fails MustReopen {}
+  expect Queue.open() fails :damaged_at(85)
+
+  overwrite(89, [0xfe])
+  queue = Queue.open()
+  expect ids(queue.read_batch(10, 100)) == [21, 36, 85, 110, 149][marked..]
+}
+
+test "a full 64 KiB chip empties in 58 batches" {
+  with Flash = Chip.new(Geometry { sector_size: 4096, sector_count: 16 }) {
+    var queue = Queue.open(), sizes = List<Int>()
+    for n in 0..1376 { _ = queue.append(List.filled(42, u8.wrap(n))) }
+    expect queue.append([u8(0); 42]) fails :full
+
+    while queue.owed > 0 {
+      batch = queue.read_batch(100, 1024)
+      for i, report in batch.reports {
+        expect report.bytes == List.filled(42, u8.wrap(sizes.sum() + i))
+      }
+
+      sizes.push(queue.acknowledge(batch.reports[0].id, ids(batch)[batch.reports.size - 1]))
+    }
+
+    expect sizes == List.filled(57, 24) + [8]
+  }
 }
