@@ -1,10 +1,15 @@
 // Runs the queue through power cuts, beside a plain list of the reports that are owed.
 
-import flashqueue { Chip, Geometry, MustReopen, PowerCut, Queue, Refusal, Report, Tear }
+import flashqueue {
+  Batch, Chip, EarlierOwed, Geometry, MustReopen, OverLimit, PowerCut, Queue, Refusal, Report,
+  Reversed, Tear, UnknownId,
+}
 import random
 import flashqueue/flash { Flash }
 
-type Step = append(List<u8>) | deliver | restart
+data Request { most_reports: Int, most_bytes: Int, after: Int? }
+
+type Step = append(List<u8>) | deliver | restart | read_batch(Request) | acknowledge(Int, Int)
 
 type Rig { chip: Chip, queue: Queue, owed: List<Report> = [], newest_id: Int = -1, cuts: Int = 0 }
 
@@ -54,7 +59,82 @@ fn Rig.try_step(edit self, step: Step) {
       }
     }
     :restart => @queue = with Flash = edit @chip { Queue.open() }
+    :read_batch(request) => @read_batch(request)
+    :acknowledge(first, last) => @acknowledge(first, last)
   }
+}
+
+fn Rig.is_owed(self, id: Int) -> Bool { @owed.any(report => report.id == id) }
+
+// An id is known if it's owed, or if marking it delivered is let by as a repeat.
+fn Rig.is_known(self, id: Int) -> Bool {
+  if @is_owed(id) { return true }
+  var spare = copy @chip
+  spare.power_on()
+  with Flash = edit spare {
+    var queue = Queue.open()
+    queue.mark_delivered(id) catch flashqueue.NotOldest { .. } { return false }
+  }
+
+  true
+}
+
+fn Rig.expected_batch(self, request: Request) -> Batch {
+  if request.after is some(id) and not @is_known(id) { fail UnknownId { id } }
+  follows = if request.after is some(id) and @is_owed(id) { request.after } else { none }
+  var reports = @owed.filter(report => report.id > (follows else -1))
+  if reports.first() is some(first) and first.bytes.size > request.most_bytes {
+    fail OverLimit { id: first.id, size: first.bytes.size }
+  }
+
+  while reports.size > request.most_reports
+      or reports.sum(report => report.bytes.size) > request.most_bytes {
+    _ = reports.pop()
+  }
+
+  Batch { reports, follows }
+}
+
+fn Rig.read_batch(edit self, request: Request) {
+  image = copy @chip.image
+  batch = with Flash = edit @chip {
+    @queue.read_batch(request.most_reports, request.most_bytes, request.after)
+  } catch problem {
+    expect @chip.image == image
+    match problem {
+      UnknownId(found) => expect @expected_batch(request) fails UnknownId(due) and due == found
+      OverLimit(found) => expect @expected_batch(request) fails OverLimit(due) and due == found
+      else => fail problem
+    }
+
+    return
+  }
+
+  expect batch == @expected_batch(request) and @chip.image == image
+}
+
+fn Rig.acknowledge(edit self, first: Int, last: Int) {
+  image = copy @chip.image
+  is_batch = first <= last and @is_known(first) and @is_known(last)
+  is_early = @owed.any(report => report.id < first)
+  marked = with Flash = edit @chip { @queue.acknowledge(first, last) } catch problem {
+    match problem {
+      Reversed(_) => expect first > last
+      UnknownId(found) => expect [first, last].has(found.id) and not @is_known(found.id)
+      EarlierOwed(found) => expect is_batch and is_early and found.oldest == @owed[0].id
+      else => {
+        expect (is_batch and not is_early) or @chip.image == image
+        fail problem
+      }
+    }
+
+    expect @chip.image == image
+    return
+  }
+
+  expect is_batch and not is_early
+  expect marked == @owed.count(report => first <= report.id <= last)
+  @owed.retain(report => report.id < first or report.id > last)
 }
 
 // The step that was cut short may have taken effect or not, but nothing else may have changed.
@@ -64,6 +144,9 @@ fn Rig.recover(edit self, step: Step) {
   match step {
     :append(bytes) if found.size > @owed.size => @accept(Report { id: found[@owed.size].id, bytes })
     :deliver if found.size < @owed.size => { @owed.remove(0) }
+    :acknowledge(first, last) => while found.size < @owed.size {
+      expect first <= @owed.remove(0).id <= last
+    }
     else => {}
   }
 
@@ -79,6 +162,7 @@ fn Rig.run(edit self, step: Step) {
 
   expect survivors(@chip) == @owed
   expect @queue.owed == @owed.size
+  expect step is :append(_) or @chip.erase_counts == erases_before
   for report in owed_before {
     sector = report.id / @chip.shape.sector_size % @chip.shape.sector_count
     expect @chip.erase_counts[sector] == erases_before[sector]
@@ -191,6 +275,51 @@ test "cuts come one after another, on chips of any shape" (seed: u32) {
   expect rig.cuts > 10 and rig.chip.erase_counts.sum() > 0
 }
 
+// Returns an id that's likely to be owed, and otherwise one that's near those that are.
+fn Rig.random_id(self, edit rng: random.Rng) -> Int {
+  if rng.chance(0.7) and rng.choice(@owed) is some(report) { return report.id }
+  @newest_id + 50 - rng.below(@chip.shape.size() + 100)
+}
+
+fn Rig.random_step(self, edit rng: random.Rng, append_chance: F64) -> Step {
+  if rng.chance(append_chance) {
+    size = rng.between(0, rng.between(0, @queue.max_report_size()))
+    empty_record: [u8; 5] = [0x00, 0x00, 0xff, 0xff, 0xfe]
+    if rng.chance(0.5) {
+      return :append(List.filled_by(size, i => empty_record[i % 5]))
+    }
+
+    return :append(rng.bytes(size))
+  }
+
+  id = @random_id(edit rng)
+  match rng.below(8) {
+    0 => :deliver
+    1 => :acknowledge(@owed.first()?.id else 0, id)
+    2 | 3 => :acknowledge(@random_id(edit rng), id)
+    else => {
+      after = if rng.chance(0.3) { none } else { id }
+      :read_batch(Request { most_reports: rng.between(1, 8), most_bytes: rng.below(100), after })
+    }
+  }
+}
+
+test "batches mix with single calls, through one cut after another" (seed: u32) {
+  var rng = random.new(seed)
+  shape = Geometry { sector_size: rng.between(32, 100), sector_count: rng.between(2, 5) }
+  var rig = Rig.new(shape), cuts_staged = 0
+  for n in 0..300 {
+    if rig.cuts == cuts_staged {
+      rig.chip.power_on_for(rng.below(1 + rng.below(40)), random_tear(edit rng, shape.sector_size))
+      cuts_staged += 1
+    }
+
+    rig.run(rig.random_step(edit rng, if n / 30 % 2 == 0 { 0.7 } else { 0.2 }))
+  }
+
+  expect rig.cuts > 10 and rig.chip.erase_counts.sum() > 0
+}
+
 test "a queue that was cut short does nothing until it's opened again" {
   var rig = Rig.new(Geometry { sector_size: 64, sector_count: 2 })
   rig.run(:append(copy "Daisy".bytes))
@@ -242,4 +371,12 @@ test "a caller can print what went wrong" {
   expect "{PowerCut {}}" == "the flash chip has lost power"
   expect "{MustReopen {}}" == "the queue was interrupted, and has to be opened again"
   expect "{Refusal.full}" == "the queue is full of reports that haven't been delivered"
+}
+
+test "a caller can print why a batch was refused" {
+  expect "{UnknownId { id: 37 }}" == "37 isn't the id of a report that's owed, or an old id"
+  expect "{OverLimit { id: 85, size: 20 }}"
+    == "report 85 has 20 bytes, which is over the batch's limit"
+  expect "{Reversed { first: 36, last: 21 }}" == "a batch can't start at 36 and end at 21"
+  expect "{EarlierOwed { oldest: 21 }}" == "report 21 comes before the batch, and is still owed"
 }
