@@ -1,6 +1,6 @@
 // Runs the built package at the spec's size, and on the largest chip that it allows.
 
-import flashqueue { Chip, Geometry, Queue, Refusal }
+import flashqueue { Chip, Geometry, Queue, Refusal, ReportLimit }
 import flashqueue/flash { Flash }
 import ../demo/parlour
 
@@ -46,7 +46,41 @@ fn largest_chip() {
   }
 }
 
+// Fills a chip, reads all of it in batches, and only then acknowledges them.
+fn whole_chip_in_batches(shape: Geometry, report_size: Size, most_reports: ReportLimit) {
+  with Flash = Chip.new(shape) {
+    var queue = Queue.open(), report = List.filled(report_size, u8(0x5a)), ids = List<Int>()
+    loop {
+      ids.push(queue.append(report) catch Refusal.full { break })
+    }
+
+    start = Clock.monotonic()
+    var done = 0
+    for expected in ids.chunks(min(most_reports, ids.size)) {
+      batch = queue.read_batch(most_reports, Int.max_value(), after: ids.get(done - 1))
+      check(batch.reports.map(sent => sent.id) == expected, "each batch has the next reports")
+      check(batch.reports.all(sent => sent.bytes == report), "a batch's reports are intact")
+      done += expected.size
+    }
+
+    for batch in ids.chunks(min(most_reports, ids.size)) {
+      marked = queue.acknowledge(batch[0], batch[batch.size - 1])
+      check(marked == batch.size, "an acknowledgment marks its batch")
+    }
+
+    elapsed = Clock.monotonic() - start
+    Console.print("{ids.size} reports of {report_size} bytes left in batches in {elapsed}")
+    check(Queue.open().owed == 0, "batches empty the chip")
+    check(elapsed < 30s, "batches take seconds")
+  }
+}
+
 fn main() {
   half_a_million_reports()
   largest_chip()
+  whole_chip_in_batches(Geometry { sector_size: 65_536, sector_count: 16_384 }, 65_510, 100)
+
+  // Reading through the backlog for each of these batches would take some 10^11 reads.
+  whole_chip_in_batches(Geometry { sector_size: 4096, sector_count: 4096 }, 0, 24)
+  whole_chip_in_batches(Geometry { sector_size: 65_536, sector_count: 256 }, 0, Int.max_value())
 }

@@ -260,3 +260,33 @@ test "a full 64 KiB chip empties in 58 batches" {
     expect sizes == List.filled(57, 24) + [8]
   }
 }
+
+// The sectors that have been read since this many reads were made.
+fn sectors_read(since: Size) -> Set<Int> {
+  Set.of(Flash.read.calls[since..].map(call => call.args.address / 64))
+}
+
+test "finding an id reads no sector but its own"
+    with Flash = Chip.new(Geometry { sector_size: 64, sector_count: 8 }) {
+  var queue = Queue.open()
+  all = List.filled_by(32, _ => queue.append("Daisy"))
+  since = Flash.read.calls.size
+
+  // Reports 20 to 23 are in sector 5. The last two lookups find nothing.
+  expect ids(queue.read_batch(1, no_limit, after: all[21])) == [all[22]]
+  expect queue.acknowledge(all[21], all[23]) fails EarlierOwed { .. }
+  expect queue.acknowledge(all[0], all[23] + 1) fails UnknownId { .. }
+  expect queue.read_batch(1, 0, after: all[23] + 10) fails UnknownId { .. }
+  expect sectors_read(since) == Set.of([5])
+}
+
+test "limits far beyond what's owed cost no more reads" with Flash = Chip.new(small) {
+  var queue = five_reports()
+  reads = [(6, 50), (no_limit, no_limit)].map(((most_reports, most_bytes)) => {
+    since = Flash.read.calls.size
+    expect queue.read_batch(most_reports, most_bytes).reports.size == 5
+    Flash.read.calls.size - since
+  })
+
+  expect reads[0] == reads[1]
+}
