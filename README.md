@@ -39,6 +39,8 @@ That's demo/basic.stet. It prints that the power failed, and sends Daisy's and C
 | `queue.append(bytes)` | Accepts a report and returns its id, or fails with `:full`, `:too_large` or `:worn_out`. |
 | `queue.oldest()` | Returns the oldest report that's owed, with its id, or none. |
 | `queue.mark_delivered(id)` | Marks that report delivered. An earlier id does nothing, and a later one fails. |
+| `queue.read_batch(most_reports, most_bytes, after: id)` | Returns the longest run of owed reports that keeps both limits, and the id that it follows. `after` is optional. |
+| `queue.acknowledge(first, last)` | Marks the owed reports from one id to the other as delivered, and returns how many that was. |
 | `queue.owed`, `queue.max_report_size()` | How many reports wait, and the largest that fits: a sector less 26 bytes. |
 | `chip.power_on_for(n, tear)` | Stages an outage after n operations. The `Tear` says which bits the next one reaches. |
 | `chip.power_on()` | Restores the power. |
@@ -50,6 +52,86 @@ That's demo/basic.stet. It prints that the power failed, and sends Daisy's and C
 - **Erase a chip of zeros before its first use,** by `Flash.erase` of each sector. `Queue.open` fails with `:damaged_at` on any old data that a torn erase could turn into a sector's header. If the chip already has a queue, erase just the sectors that hold only zeros.
 - **Keep one open queue for each chip,** since two would write over each other's reports. The queue reaches the chip through the `Flash` port in flash.stet, which a driver of your own can provide.
 - A chip has 2 to 16,384 sectors, of 32 to 65,536 bytes each.
+
+## Batches
+An id is *owed* if it's an owed report's, and *old* if `mark_delivered` lets it by as a repeat. Both calls fail with `UnknownId` for any other, and write nothing.
+
+- **`read_batch`** starts just after an owed id, and the batch then `follows` that id. With an old id or none, it starts at the oldest report and follows nothing. The byte limit counts only the reports' own bytes. If the first report alone is over it, the call fails with `OverLimit`, which has that report's id and size. So an empty batch means that nothing is owed from there on.
+- **`acknowledge`** marks 0 reports for a repeat, and only what's still owed for an overlap. It fails with `Reversed` if the first id is larger than the last. If the ids are good but a report before the first is still owed, it fails with `EarlierOwed`: answer that by sending again. A cut leaves some of the earliest reports marked, and after `Queue.open` the same call marks the rest.
+- If either call meets damage, it fails with `:damaged_at`, and the queue has to be opened again.
+
+```stet
+import farm/flashqueue { Batch, Chip, EarlierOwed, Geometry, OverLimit, Queue, Report }
+import farm/flashqueue/flash { Flash }
+
+const packet_reports = 100
+const packet_bytes = 32
+const most_in_flight = 3
+
+data Ack { first: Int, last: Int }
+
+// It only has the last id of each batch in flight, so after a power cut a new one will do.
+type Sender { in_flight: List<Int> = [] }
+
+// Returns the next batch to send, if there's one and there's room for it.
+fn Sender.next_batch(edit self, edit queue: Queue) -> Batch? {
+  if @in_flight.size >= most_in_flight { return none }
+  after = @in_flight.last()
+  batch = queue.read_batch(packet_reports, packet_bytes, after) catch OverLimit { size, .. } {
+    queue.read_batch(1, size, after)  // It goes alone, or it would hold up the rest for good.
+  }
+
+  @in_flight.push(try batch.reports.last()?.id)
+  batch
+}
+
+fn Sender.hear(edit self, edit queue: Queue, ack: Ack) {
+  _ = queue.acknowledge(ack.first, ack.last) catch EarlierOwed { .. } { return @start_again() }
+  @in_flight.retain(id => id > ack.last)
+}
+
+// Call this on a timer too, whenever no report has been delivered for a while.
+fn Sender.start_again(edit self) { @in_flight.clear() }
+
+// A real one has to save what it keeps before it answers.
+type Receiver { kept: List<Report> = [] }
+
+fn Receiver.last_id(self) -> Int { @kept.last()?.id else -1 }
+
+fn Receiver.receive(edit self, batch: Batch) -> Ack? {
+  // An earlier batch is missing, so this one mustn't be kept or acknowledged.
+  if batch.follows is some(id) and id > @last_id() { return none }
+  for report in batch.reports {
+    if report.id > @last_id() { @kept.push(report) }
+  }
+
+  // A repeat is acknowledged too, since the first answer may have been lost.
+  Ack { first: try batch.reports.first()?.id, last: try batch.reports.last()?.id }
+}
+
+fn main() {
+  with Flash = Chip.new(Geometry { sector_size: 4096, sector_count: 16 }) {
+    var queue = Queue.open(), sender = Sender {}, receiver = Receiver {}, packets = 0
+    for cow in 1..=7 { _ = queue.append("cow {cow}: 12.4 l") }
+
+    while queue.owed > 0 {
+      var link = List<Batch>()
+      while sender.next_batch(edit queue) is some(batch) {
+        packets += 1
+        if packets != 2 { link.push(batch) }  // The second packet is lost.
+      }
+
+      acks = link.filter_map(batch => receiver.receive(batch))
+      for ack in acks { sender.hear(edit queue, ack) }
+      if acks.is_empty() { sender.start_again() }
+    }
+
+    for report in receiver.kept { Console.print(report.bytes.utf8_lossy()) }
+    Console.print("in {packets} packets")
+  }
+}
+```
+That's demo/batches.stet. It prints the seven reports, once each and in order, although the second packet is lost. After a `PowerCut`, open the queue again and make a new `Sender`. Acknowledgments that were on their way are still good.
 
 ## How it works
 A record takes five bytes more than its report. Its size is written first, then the report, and then a status bit is cleared to mark it valid. Another is cleared when it's delivered. Sizes and sector headers are stored beside their complements, so a torn one is always noticed. layout.stet has the details.

@@ -1,0 +1,97 @@
+import flashqueue { PowerCut, Refusal }
+import random
+import system { FakeLog, FakeStdout }
+
+test "every report arrives once, although a packet is lost" {
+  var stdout = FakeStdout.new()
+  code = with Console = edit stdout, Log = FakeLog.new() { main() }
+  expect code == 0
+  reports = List.filled_by(7, n => "cow {n + 1}: 12.4 l\n").join("")
+  expect stdout.out.utf8_lossy() == reports + "in 7 packets\n"
+}
+
+// All that outlasts a power cut, apart from the chip.
+type Farm {
+  rng: random.Rng,
+  receiver: Receiver = Receiver {},
+  accepted: List<Report> = [],
+  // The power failed as these were appended, so they may arrive or not.
+  unsure: List<List<u8>> = [],
+  // The link may hand over any of these, at any time, and more than once.
+  batches: List<Batch> = [],
+  acks: List<Ack> = [],
+}
+
+// Picks a packet, which is usually a recent one. It may be lost, and may be left to come again.
+fn pick<T: Copy>(edit rng: random.Rng, edit packets: List<T>) -> T? {
+  if packets.is_empty() { return none }
+  at = packets.size
+    - 1
+    - rng.below(if rng.chance(0.8) { min(packets.size, 3) } else { packets.size })
+  packet = if rng.chance(0.3) { copy packets[at] } else { packets.remove(at) }
+  if rng.chance(0.2) { none } else { packet }
+}
+
+fn Farm.append(edit self, edit queue: Queue) {
+  bytes = @rng.bytes(@rng.between(0, @rng.between(0, queue.max_report_size())))
+  id = queue.append(bytes) catch problem {
+    if problem is Refusal.full { return }
+    @unsure.push(bytes)
+    fail problem
+  }
+
+  @accepted.push(Report { id, bytes })
+}
+
+fn Farm.step(edit self, edit sender: Sender, edit queue: Queue) {
+  match @rng.below(13) {
+    0..=2 => @append(edit queue)
+    3..=5 => if sender.next_batch(edit queue) is some(batch) { @batches.push(batch) }
+    6..=8 => {
+      batch = pick(edit @rng, edit @batches) else return
+      if @receiver.receive(batch) is some(ack) { @acks.push(ack) }
+    }
+    9..=11 => if pick(edit @rng, edit @acks) is some(ack) { sender.hear(edit queue, ack) }
+    else => sender.start_again()
+  }
+}
+
+// Sends what fits. The link loses nothing, but hands over all that it has in the opposite order.
+fn Farm.round_trip(edit self, edit sender: Sender, edit queue: Queue) {
+  while sender.next_batch(edit queue) is some(batch) { @batches.push(batch) }
+  while @batches.pop() is some(batch) {
+    if @receiver.receive(batch) is some(ack) { @acks.push(ack) }
+  }
+
+  if @acks.is_empty() { sender.start_again() }
+  while @acks.pop() is some(ack) { sender.hear(edit queue, ack) }
+}
+
+test "every accepted report is kept once and in order, whatever the link and the power do" (
+  seed: u32,
+) {
+  var farm = Farm { rng: random.new(seed) }
+  shape = Geometry { sector_size: farm.rng.between(32, 128), sector_count: farm.rng.between(2, 5) }
+  with Flash = Chip.new(shape) {
+    for spell in 0..30 {
+      Flash.power_on_for(farm.rng.below(150), :scattered(spell))
+      var queue = Queue.open() catch PowerCut {} { continue }
+      var sender = Sender {}
+      for _ in 0..200 {
+        farm.step(edit sender, edit queue) catch PowerCut {} { break }
+      }
+    }
+
+    // The power stays on, and after one more bad spell, the link comes back.
+    Flash.power_on()
+    var queue = Queue.open(), sender = Sender {}
+    for _ in 0..100 { farm.step(edit sender, edit queue) }
+    for _ in 0..2 * queue.owed + 2 { farm.round_trip(edit sender, edit queue) }
+    expect queue.owed == 0 and Flash.erase_counts.sum() > 0
+  }
+
+  kept = farm.receiver.kept
+  expect kept.filter(report => farm.accepted.has(report)) == farm.accepted
+  expect kept.all(report => farm.accepted.has(report) or farm.unsure.has(report.bytes))
+  expect every i in 1..kept.size { kept[i - 1].id < kept[i].id }
+}
