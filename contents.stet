@@ -307,7 +307,7 @@ pub spec fn ids_grow(shape: Geometry, owed: [Owed], low: Int, high: Int) -> Bool
     and every i in 1..owed.size { owed[i - 1].id(shape) < owed[i].id(shape) }
 }
 
-proof fn order_in_sector(sector: [u8], turn: Int, at: Int) {
+pub proof fn order_in_sector(sector: [u8], turn: Int, at: Int) {
   spec owed = owed_in(sector, turn, at)
 
   decreases max(sector.size - at, 0)
@@ -347,5 +347,152 @@ pub proof fn order_on_chip(shape: Geometry, image: [u8]) {
   if owed.size > 0 {
     first_in_turns(shape, image, first_kept(shape, image, last), last)
     order_in_turns(shape, image, owed[0].turn, last)
+  }
+}
+
+// Where the report with this id is in a list.
+pub spec fn position(shape: Geometry, owed: [Owed], id: Int) -> Int? {
+  owed.find_where(report => report.id(shape) == id)
+}
+
+pub spec fn is_owed_id(shape: Geometry, image: [u8], id: Int) -> Bool {
+  position(shape, all_owed(shape, image), id) is not none
+}
+
+// Whether an id is before every report that's owed or still to come.
+pub spec fn is_old_id(shape: Geometry, image: [u8], id: Int) -> Bool {
+  oldest = all_owed(shape, image).first() else return 0 <= id < next_id(shape, image)
+  0 <= id < oldest.id(shape)
+}
+
+pub spec fn is_known_id(shape: Geometry, image: [u8], id: Int) -> Bool {
+  is_owed_id(shape, image, id) or is_old_id(shape, image, id)
+}
+
+// Where a report is among those that are owed from a place on, and that a scan may go on from its
+// end.
+proof fn locate_from(shape: Geometry, image: [u8], turn: Int, at: Int, last: Int, index: Int) {
+  spec owed = owed_from(shape, image, turn, at, last)
+  spec report = owed[index]
+  spec sector = sector_of(shape, image, report.turn)
+  spec start = if report.turn == turn { at } else { sector_header_size }
+
+  require 0 <= index < owed.size
+  decreases (max(last + 1 - turn, 0), index)
+
+  claim turn <= report.turn <= last and report.offset >= start and report.is_in(sector)
+  claim owed_from(shape, image, report.turn, report.end(), last) == owed[index + 1..]
+  claim free_from(sector, report.end()) == free_from(sector, start)
+
+  here = owed_in(sector_of(shape, image, turn), turn, at)
+  if here.size == 0 {
+    locate_from(shape, image, turn + 1, sector_header_size, last, index)
+  } else {
+    first_in_sector(sector_of(shape, image, turn), turn, at)
+    prove owed_from(shape, image, turn, here[0].end(), last) == owed[1..]
+    if index > 0 {
+      locate_from(shape, image, turn, here[0].end(), last, index - 1)
+    }
+  }
+}
+
+// Whether one of a chip's reports is where it says, and a scan from its end finds the later ones.
+pub spec fn is_located(shape: Geometry, image: [u8], index: Int) -> Bool {
+  owed = all_owed(shape, image)
+  last = newest(shape, image)
+  report = owed.get(index) else return false
+  sector = sector_of(shape, image, report.turn)
+  first_kept(shape, image, last) <= report.turn <= last
+    and report.offset >= sector_header_size
+    and report.is_in(sector)
+    and owed_from(shape, image, report.turn, report.end(), last) == owed[index + 1..]
+    and free_from(sector, report.end()) == free_at(sector)
+}
+
+pub proof fn locate_all(shape: Geometry, image: [u8]) {
+  spec last = newest(shape, image)
+
+  claim every index in 0..all_owed(shape, image).size { is_located(shape, image, index) } by {
+    locate_from(shape, image, first_kept(shape, image, last), sector_header_size, last, index)
+  }
+}
+
+// The reports of one turn are those that a scan of its sector finds.
+proof fn reports_of_turn(shape: Geometry, image: [u8], first: Int, at: Int, last: Int, turn: Int) {
+  spec owed = owed_from(shape, image, first, at, last)
+  spec start = if turn == first { at } else { sector_header_size }
+  spec found = owed_in(sector_of(shape, image, turn), turn, start)
+
+  decreases max(last + 1 - first, 0)
+
+  claim every report in owed {
+    if report.turn == turn { first <= turn <= last and found.has(report) }
+  }
+
+  claim if first <= turn <= last {
+    every report in found { owed.has(report) }
+  }
+
+  if first <= last {
+    order_in_sector(sector_of(shape, image, first), first, at)
+    reports_of_turn(shape, image, first + 1, sector_header_size, last, turn)
+  }
+}
+
+// An id names a turn and an offset.
+proof fn id_splits(shape: Geometry, turn: Int, offset: Int) {
+  require turn >= 0, 0 <= offset < shape.sector_size
+
+  spec id = turn * shape.sector_size + offset
+
+  claim id / shape.sector_size == turn and id % shape.sector_size == offset
+}
+
+// Whether a scan of an id's own sector, which starts after the oldest report, finds that id's
+// report and no other.
+pub spec fn can_find(shape: Geometry, image: [u8], id: Int) -> Bool {
+  owed = all_owed(shape, image)
+  oldest = owed.first() else return true
+  (turn, offset) = (id / shape.sector_size, id % shape.sector_size)
+  is_in_span = id >= 0 and oldest.turn <= turn <= newest(shape, image)
+  start = if turn == oldest.turn { oldest.end() } else { sector_header_size }
+  found = owed_in(sector_of(shape, image, turn), turn, start)
+  is_located(shape, image, 0)
+    and if position(shape, owed, id) is some(index) {
+      report = owed[index]
+      is_located(shape, image, index)
+        and (index == 0
+          or (id > oldest.id(shape)
+            and is_in_span
+            and report.turn == turn
+            and report.offset == offset
+            and found.has(report)))
+    } else {
+      if is_in_span {
+        every report in found { report.offset != offset }
+      }
+    }
+}
+
+pub proof fn finding(shape: Geometry, image: [u8], id: Int) {
+  claim can_find(shape, image, id)
+
+  owed = all_owed(shape, image)
+  if owed.size == 0 { return }
+
+  last = newest(shape, image)
+  turn = id / shape.sector_size
+  start = if turn == owed[0].turn { owed[0].end() } else { sector_header_size }
+  locate_all(shape, image)
+  prove is_located(shape, image, 0)
+  reports_of_turn(shape, image, owed[0].turn, owed[0].end(), last, turn)
+  order_in_sector(sector_of(shape, image, turn), turn, start)
+  if position(shape, owed, id) is some(index) {
+    prove is_located(shape, image, index)
+    id_splits(shape, owed[index].turn, owed[index].offset)
+    if index > 0 {
+      prove owed[1..][index - 1] == owed[index]
+      locate_from(shape, image, owed[0].turn, owed[0].end(), last, index - 1)
+    }
   }
 }

@@ -124,8 +124,10 @@ internal spec fn Queue.matches(self, shape: Geometry, image: [u8]) -> Bool {
 }
 
 // Whether this queue's oldest report is the first of these, or neither has any.
-spec fn Queue.starts_like(self, owed: [contents.Owed]) -> Bool {
-  if @tail is some(tail) { owed.size > 0 and tail.is_for(owed[0]) } else { owed.size == 0 }
+spec fn Queue.starts_like(self, owed: [contents.Owed]) -> Bool { is_first_of(@tail, owed) }
+
+spec fn is_first_of(found: Record?, owed: [contents.Owed]) -> Bool {
+  if found is some(record) { owed.size > 0 and record.is_for(owed[0]) } else { owed.size == 0 }
 }
 
 internal spec fn Queue.is_oldest(self, id: Int) -> Bool {
@@ -140,6 +142,12 @@ internal spec fn Queue.fits(self, report_size: Int) -> Bool {
 internal spec fn Queue.turn_for(self, report_size: Int) -> Int {
   head = @head else return 0
   if @fits(report_size) { head.turn } else { head.turn + 1 }
+}
+
+// Whether every read so far agrees with this image, which is of a sound chip that the queue
+// matches.
+spec fn Queue.has_read(self, image: [u8]) -> Bool {
+  reads_show(@shape, image) and contents.is_sound(@shape, image) and @matches(@shape, image)
 }
 
 spec fn wrote_nothing() -> Bool { Flash.program never called and Flash.erase never called }
@@ -370,6 +378,37 @@ fn Queue.is_old(self, id: Int) -> Bool {
   @head is some(head) and 0 <= id < (@tail?.place else head).id(@shape)
 }
 
+// The owed reports that a batch may have, if it's read after this id.
+spec fn unread(shape: Geometry, all: [contents.Owed], after: Int?) -> [contents.Owed] {
+  if after is some(id) and contents.position(shape, all, id) is some(index) {
+    all[index + 1..]
+  } else {
+    all
+  }
+}
+
+// Whether these are the first of the owed reports, each with its own id and bytes.
+spec fn are_first_of(shape: Geometry, reports: [Report], owed: [contents.Owed]) -> Bool {
+  reports.size <= owed.size and every i, report in reports {
+    report.id == owed[i].id(shape) and report.bytes == owed[i].bytes
+  }
+}
+
+// Whether they're the longest run that keeps both limits.
+spec fn is_longest(
+  reports: [Report],
+  owed: [contents.Owed],
+  most_reports: Int,
+  most_bytes: Int,
+) -> Bool {
+  bytes = reports.sum(report => report.bytes.size)
+  reports.size <= most_reports
+    and bytes <= most_bytes
+    and if owed.get(reports.size) is some(next) {
+      reports.size > 0 and (reports.size == most_reports or bytes + next.bytes.size > most_bytes)
+    }
+}
+
 // Returns the longest run of owed reports that keeps both limits. It starts just after the report
 // whose id is `after`, or at the oldest if that id is old or left out. So it's only empty if
 // nothing is owed from there on.
@@ -379,6 +418,30 @@ pub fn Queue.read_batch(
   most_bytes: ByteLimit,
   after: Int? = none,
 ) -> Batch fails UnknownId | OverLimit | PowerCut | Unreadable | MustReopen uses Flash {
+  claim never uses Flash.program
+  claim never uses Flash.erase
+  claim (fails PowerCut(_)) == chip_lost_power()
+  claim if fails Unreadable(_) { @is_interrupted } else { identical(self, old self) }
+  claim if old @is_interrupted { fails MustReopen(_) }
+
+  // A batch is the longest run of what's owed after the id, with each report's own id and bytes.
+  claim every image: List<u8> {
+    if (old self).has_read(image) and not fails PowerCut(_) {
+      rest = unread(@shape, contents.all_owed(@shape, image), after)
+      is_owed = after is some(id) and contents.is_owed_id(@shape, image, id)
+      if after is some(id) and not contents.is_known_id(@shape, image, id) {
+        fails UnknownId(_)
+      } else if rest.size > 0 and rest[0].bytes.size > most_bytes {
+        fails OverLimit(over) and over.id == rest[0].id(@shape) and over.size == rest[0].bytes.size
+      } else {
+        succeeds
+          and are_first_of(@shape, result.reports, rest)
+          and is_longest(result.reports, rest, most_reports, most_bytes)
+          and result.follows == if is_owed { after } else { none }
+      }
+    }
+  }
+
   if @is_interrupted { fail MustReopen {} }
   @gather(most_reports, most_bytes, after) catch Unreadable(damage) {
     // A report that was accepted from here on would be on a chip that won't open.
@@ -388,36 +451,113 @@ pub fn Queue.read_batch(
 }
 
 fn Queue.gather(self, most_reports: ReportLimit, most_bytes: ByteLimit, after: Int?) -> Batch {
-  previous = if after is some(id) { @find(id) } else { none }
-  var next = if previous is some(record) { @owed_after(record) } else { @tail }
-  var reports = List<Report>(), room = most_bytes
-  while next is some(record) {
-    id = record.place.id(@shape)
-    if record.size > room {
-      if reports.is_empty() { fail OverLimit { id, size: record.size } }
-      break
+  claim (fails PowerCut(_)) == chip_lost_power()
+
+  start = if after is some(id) { @find(id) } else { none }
+  var previous = start, reports = List<Report>(), room = most_bytes
+  while reports.size < most_reports {
+    invariant if previous is some(record) { @holds(record) }
+    invariant reports.size <= most_reports
+    invariant room == most_bytes - reports.sum(report => report.bytes.size)
+    invariant every image: List<u8> {
+      if @has_read(image) { has_gathered(@shape, image, after, reports, previous) }
     }
 
-    reports.push(Report { id, bytes: ring.read_report(@shape, record) })
-    room -= record.size
-    if reports.size == most_reports { break }
+    next = if previous is some(record) { @owed_after(record) } else { @tail }
 
     // A batch that starts at the oldest report can check the count, as `mark_delivered` does.
-    following = @owed_after(record)
-    if previous is none and (following is none) != (reports.size == @owed) {
+    if start is none and previous is some(record) and (next is none) != (reports.size == @owed) {
       fail Unreadable.damaged_at(record.end().address(@shape))
     }
 
-    next = following
+    record = next else break
+    if record.size > room {
+      if reports.is_empty() {
+        fail OverLimit { id: record.place.id(@shape), size: record.size }
+      }
+
+      break
+    }
+
+    reports.push(@report_in(record))
+    room -= record.size
+    previous = record
   }
 
-  Batch { reports, follows: if previous is none { none } else { after } }
+  Batch { reports, follows: if start is none { none } else { after } }
+}
+
+// Whether these are a batch's first reports, and `previous` is the one just before the others.
+spec fn has_gathered(
+  shape: Geometry,
+  image: [u8],
+  after: Int?,
+  reports: [Report],
+  previous: Record?,
+) -> Bool {
+  all = contents.all_owed(shape, image)
+  rest = unread(shape, all, after)
+  passed = all.size - rest.size + reports.size
+  are_first_of(shape, reports, rest)
+    and if previous is some(record) {
+      passed > 0 and record.is_for(all[passed - 1])
+    } else {
+      passed == 0
+    }
+}
+
+// Whether this queue has moved past the first few of these reports, none of which is after `last`.
+spec fn Queue.has_marked(self, all: [contents.Owed], count: Int, last: Int) -> Bool {
+  0 <= count <= all.size
+    and @owed == all.size - count
+    and @starts_like(all[count..])
+    and every i in 0..count { all[i].id(@shape) <= last }
 }
 
 // Marks every owed report from `first` to `last` as delivered, and returns how many that was. After
 // a PowerCut, some of the earliest may have been marked, and the same call marks the rest.
 pub fn Queue.acknowledge(edit self, first: Int, last: Int) -> Size
     fails Reversed | UnknownId | EarlierOwed | PowerCut | Unreadable | MustReopen uses Flash {
+  // It only writes by marking the oldest report, and only if that one is in the batch.
+  claim never uses Flash.erase
+  claim never uses Flash.program except [Queue.mark_delivered]
+  claim before Queue.mark_delivered(queue, id) { queue.is_oldest(id) and first <= id <= last }
+
+  // It marks the whole batch, and counts what it marks.
+  claim if succeeds {
+    result == Queue.mark_delivered.calls.size
+      and @owed == old @owed - result
+      and not @is_interrupted
+      and if @tail is some(tail) { tail.place.id(@shape) > last }
+  }
+
+  // Each refusal has its reason. Otherwise it marks the reports up to the last id, and moves on to
+  // the next. It never reads a status that it has marked, so the image is that from before the
+  // call.
+  claim every image: List<u8> {
+    if (old self).has_read(image) and not fails PowerCut(_) {
+      all = contents.all_owed(@shape, image)
+      if first > last {
+        fails Reversed(_)
+      } else if not (contents.is_known_id(@shape, image, first)
+          and contents.is_known_id(@shape, image, last)) {
+        fails UnknownId(_)
+      } else if all.size > 0 and all[0].id(@shape) < first {
+        fails EarlierOwed(_)
+      } else {
+        succeeds and @has_marked(all, result, last)
+      }
+    }
+  }
+
+  claim if fails Reversed(_) | UnknownId(_) | EarlierOwed(_) {
+    wrote_nothing() and identical(self, old self)
+  }
+
+  claim (fails PowerCut(_)) == chip_lost_power()
+  claim if fails PowerCut(_) | Unreadable(_) { @is_interrupted }
+  claim if old @is_interrupted { fails MustReopen(_) and wrote_nothing() and @is_interrupted }
+
   if @is_interrupted { fail MustReopen {} }
   @check_acknowledgment(first, last) catch problem {
     if problem is PowerCut(_) | Unreadable(_) { @is_interrupted = true }
@@ -426,6 +566,22 @@ pub fn Queue.acknowledge(edit self, first: Int, last: Int) -> Size
 
   owed_before = @owed
   while @tail is some(tail) and tail.place.id(@shape) <= last {
+    invariant @shape == old @shape and not @is_interrupted
+    invariant if @tail is some(oldest) { first <= oldest.place.id(@shape) }
+    invariant @owed + Queue.mark_delivered.calls.size == owed_before
+    invariant @head == old @head
+    invariant every image: List<u8> {
+      if (old self).has_read(image) {
+        @has_marked(contents.all_owed(@shape, image), owed_before - @owed, last)
+      }
+    }
+
+    prove every image: List<u8> {
+      if (old self).has_read(image) { contents.is_located(@shape, image, owed_before - @owed) }
+    } by {
+      contents.locate_all(@shape, image)
+    }
+
     @mark_delivered(tail.place.id(@shape)) catch NotOldest { .. } { never }
   }
 
@@ -434,6 +590,25 @@ pub fn Queue.acknowledge(edit self, first: Int, last: Int) -> Size
 
 // Sending again wouldn't mend a bad id, so EarlierOwed comes last.
 fn Queue.check_acknowledgment(self, first: Int, last: Int) {
+  claim (fails PowerCut(_)) == chip_lost_power()
+  claim if succeeds and @tail is some(tail) { first <= tail.place.id(@shape) }
+  claim every image: List<u8> {
+    if @has_read(image) and not fails PowerCut(_) {
+      if first > last {
+        fails Reversed(_)
+      } else if not (contents.is_known_id(@shape, image, first)
+          and contents.is_known_id(@shape, image, last)) {
+        fails UnknownId(_)
+      } else if @tail is some(tail) and tail.place.id(@shape) < first {
+        fails EarlierOwed(_)
+      } else {
+        succeeds
+      }
+    }
+  } by {
+    contents.finding(@shape, image, first)
+  }
+
   if first > last { fail Reversed { first, last } }
   start = @find(first)
   _ = @find(last)
@@ -442,8 +617,33 @@ fn Queue.check_acknowledgment(self, first: Int, last: Int) {
   }
 }
 
+// Whether a record is inside a sector, and no later than the newest.
+fn Queue.holds(self, record: Record) -> Bool {
+  @head is some(head)
+    and record.place.turn <= head.turn
+    and record.end().offset <= @shape.sector_size
+}
+
 // Returns the record of an id that's owed, or none for one that's old.
 fn Queue.find(self, id: Int) -> Record? {
+  claim (fails PowerCut(_)) == chip_lost_power()
+  claim if succeeds { (result is none) == @is_old(id) }
+  claim if succeeds and result is some(record) { @holds(record) and record.place.id(@shape) == id }
+  claim every image: List<u8> {
+    if @has_read(image) and not fails PowerCut(_) {
+      all = contents.all_owed(@shape, image)
+      if contents.position(@shape, all, id) is some(index) {
+        succeeds and result is some(record) and record.is_for(all[index])
+      } else if contents.is_old_id(@shape, image, id) {
+        succeeds and result is none
+      } else {
+        fails UnknownId(_)
+      }
+    }
+  } by {
+    contents.finding(@shape, image, id)
+  }
+
   if @is_old(id) { return none }
   head = @head else fail UnknownId { id }
   tail = @tail else fail UnknownId { id }
@@ -457,11 +657,45 @@ fn Queue.find(self, id: Int) -> Record? {
 
 // Returns the next record that's owed after this one.
 fn Queue.owed_after(self, record: Record) -> Record? {
-  head = @head else panic("a queue that has a record has a head")
+  require @holds(record)
+
+  claim (fails PowerCut(_)) == chip_lost_power()
+  claim if succeeds and result is some(next) { @holds(next) }
+  claim every image: List<u8> {
+    if @has_read(image) and not fails PowerCut(_) {
+      all = contents.all_owed(@shape, image)
+      every index in 0..all.size {
+        if record.is_for(all[index]) { succeeds and is_first_of(result, all[index + 1..]) }
+      }
+    }
+  } by {
+    contents.locate_all(@shape, image)
+  }
+
+  head = @head else never
   var cursor = record.end()
   next = ring.next_owed(@shape, edit cursor, head.turn)
 
   // If a header in the newest sector was wiped, the reports after it would be passed over.
   if next is none and cursor != head { fail Unreadable.damaged_at(cursor.address(@shape)) }
   next
+}
+
+fn Queue.report_in(self, record: Record) -> Report {
+  claim (fails PowerCut(_)) == chip_lost_power()
+  claim if succeeds {
+    result.id == record.place.id(@shape) and result.bytes.size == record.size
+  }
+
+  claim every image: List<u8> {
+    if succeeds and @has_read(image) {
+      every report in contents.all_owed(@shape, image) {
+        if record.is_for(report) { result.bytes == report.bytes }
+      }
+    }
+  } by {
+    contents.locate_all(@shape, image)
+  }
+
+  Report { id: record.place.id(@shape), bytes: ring.read_report(@shape, record) }
 }

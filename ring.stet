@@ -74,12 +74,19 @@ pub spec fn Place.owed_until(self, shape: Geometry, image: [u8], last: Int) -> [
   owed_from(shape, image, @turn, @offset, last)
 }
 
+pub spec fn Place.owed_in_sector(self, shape: Geometry, image: [u8]) -> [Owed] {
+  claim result == @owed_until(shape, image, @turn)
+
+  contents.owed_in(sector_of(shape, image, @turn), @turn, @offset)
+}
+
 // Whether a scan from here stops where one from the start of the sector does.
 pub spec fn Place.is_in_step(self, shape: Geometry, image: [u8]) -> Bool {
   free_from(sector_of(shape, image, @turn), @offset) == free_at(sector_of(shape, image, @turn))
 }
 
 pub fn read_report(shape: Geometry, record: Record) -> List<u8> {
+  claim if succeeds { result.size == record.size }
   claim every image: List<u8> {
     if succeeds and reads_show(shape, image) and record.end().offset <= shape.sector_size {
       start = record.place.offset + record_header_size
@@ -125,8 +132,8 @@ pub fn next_owed(shape: Geometry, edit cursor: Place, last_turn: Turn) -> Record
 
   claim old cursor.turn <= cursor.turn <= last_turn, cursor.offset <= shape.sector_size
   claim if succeeds and result is some(record) {
-    record.place.turn == cursor.turn
-      and (cursor.turn > old cursor.turn or cursor.offset > old cursor.offset)
+    cursor == record.end()
+      and (cursor.turn > old cursor.turn or record.place.offset >= old cursor.offset)
   }
 
   // It passes over no report that's owed, and returns no record that isn't.
@@ -209,9 +216,45 @@ pub fn next_owed(shape: Geometry, edit cursor: Place, last_turn: Turn) -> Record
 pub fn find_owed(shape: Geometry, start: Place, offset: Offset) -> Record? {
   require start.offset <= shape.sector_size
 
+  claim if succeeds and result is some(record) {
+    record.place.turn == start.turn
+      and record.place.offset == offset
+      and record.end().offset <= shape.sector_size
+  }
+
+  // It finds the report if there is one, and nothing else.
+  claim every image: List<u8> {
+    if succeeds and reads_show(shape, image) {
+      ahead = start.owed_in_sector(shape, image)
+      if result is some(record) {
+        record.is_owed(shape, image) and any report in ahead { record.is_for(report) }
+      } else {
+        every report in ahead { report.offset != offset }
+      }
+    }
+  }
+
+  // It finds no damage where there's none.
+  claim every image: List<u8> {
+    if reads_show(shape, image) and start.is_in_step(shape, image) {
+      not (fails Unreadable(_) and has_sound_records(shape, image, start.turn, start.turn))
+    }
+  }
+
   var cursor = start
+  spec var passed = 0
   while cursor.offset <= offset {
     decreases shape.sector_size - cursor.offset
+    invariant cursor.turn == start.turn and passed >= 0
+    invariant every image: List<u8> {
+      if reads_show(shape, image) {
+        ahead = start.owed_in_sector(shape, image)
+        passed <= ahead.size
+          and cursor.owed_in_sector(shape, image) == ahead[passed..]
+          and (every i in 0..passed { ahead[i].offset != offset })
+          and if start.is_in_step(shape, image) { cursor.is_in_step(shape, image) }
+      }
+    }
 
     record = next_owed(shape, edit cursor, start.turn) else {
       if is_blank_from(shape, cursor) { return none }
@@ -219,6 +262,13 @@ pub fn find_owed(shape: Geometry, start: Place, offset: Offset) -> Record? {
     }
 
     if record.place.offset == offset { return record }
+    spec passed += 1
+  }
+
+  prove every image: List<u8> {
+    every report in cursor.owed_in_sector(shape, image) { report.offset > offset }
+  } by {
+    contents.order_in_sector(sector_of(shape, image, cursor.turn), cursor.turn, cursor.offset)
   }
 
   none

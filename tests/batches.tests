@@ -290,3 +290,36 @@ test "limits far beyond what's owed cost no more reads" with Flash = Chip.new(sm
 
   expect reads[0] == reads[1]
 }
+
+// A chip that checks that each read gives what it held at first.
+type Watched { chip: Chip, at_first: List<u8> }
+
+Watched is Flash {
+  fn geometry(self) -> Geometry { @chip.shape }
+
+  fn read(edit self, address: Size, edit into: [u8]) {
+    with Flash = edit @chip { Flash.read(address, edit into) }
+    expect into == @at_first[address..address + into.size]
+  }
+
+  fn program(edit self, address: Size, bytes: [u8]) {
+    with Flash = edit @chip { Flash.program(address, bytes) }
+  }
+
+  fn erase(edit self, _sector: Size) { panic("an acknowledgment erased a sector") }
+}
+
+// The claim about what `acknowledge` marks has this as its condition.
+test "an acknowledgment never reads back a status that it has marked" {
+  var chip = Chip.new(small)
+  var queue = with Flash = edit chip { five_reports() }
+  with Flash = edit chip {
+    _ = queue.acknowledge(21, 36)
+    expect queue.append("Daisy") == 164 and queue.append([u8(7); 38]) == 213
+  }
+
+  count = each(1..=5)
+  with Flash = Watched { chip, at_first: chip.image } {
+    expect queue.acknowledge(each(21, 85), [85, 110, 149, 164, 213][count - 1]) == count
+  }
+}
