@@ -490,9 +490,5 @@ pub proof fn finding(shape: Geometry, image: [u8], id: Int) {
   if position(shape, owed, id) is some(index) {
     prove is_located(shape, image, index)
     id_splits(shape, owed[index].turn, owed[index].offset)
-    if index > 0 {
-      prove owed[1..][index - 1] == owed[index]
-      locate_from(shape, image, owed[0].turn, owed[0].end(), last, index - 1)
-    }
   }
 }

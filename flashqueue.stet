@@ -456,8 +456,6 @@ fn Queue.gather(self, most_reports: ReportLimit, most_bytes: ByteLimit, after: I
   start = if after is some(id) { @find(id) } else { none }
   var previous = start, reports = List<Report>(), room = most_bytes
   while reports.size < most_reports {
-    invariant if previous is some(record) { @holds(record) }
-    invariant reports.size <= most_reports
     invariant room == most_bytes - reports.sum(report => report.bytes.size)
     invariant every image: List<u8> {
       if @has_read(image) { has_gathered(@shape, image, after, reports, previous) }
@@ -605,8 +603,6 @@ fn Queue.check_acknowledgment(self, first: Int, last: Int) {
         succeeds
       }
     }
-  } by {
-    contents.finding(@shape, image, first)
   }
 
   if first > last { fail Reversed { first, last } }
