@@ -50,7 +50,9 @@ That's demo/basic.stet. It prints that the power failed, and sends Daisy's and C
 - **After a `PowerCut`, open the queue again.** A report that was being appended is then either there whole or not there, so appending it again may queue it twice, under two ids.
 - **Ids only grow,** and last across restarts, so a receiver spots a repeat by remembering the last id that it got. They start again if you erase the whole chip, so the receiver then has to forget that id.
 - **Erase a chip of zeros before its first use,** by `Flash.erase` of each sector. `Queue.open` fails with `:damaged_at` on any old data that a torn erase could turn into a sector's header. If the chip already has a queue, erase just the sectors that hold only zeros.
-- **Keep one open queue for each chip,** since two would write over each other's reports. The queue reaches the chip through the `Flash` port in flash.stet, which a driver of your own can provide.
+- **Keep one open queue for each chip,** and open it with the right geometry. Nothing checks the first, and two queues would write over each other's reports. The queue reaches the chip through the `Flash` port in flash.stet, which a driver of your own can provide.
+- **Damage anywhere in the queue stops the chip from opening,** and no call salvages the rest. Other data that's safe to erase opens as an empty queue, and is overwritten.
+- **The chip mustn't lose bits by itself,** since there's no checksum. A cut may change any of the bits that its program or erase would have, and no others, and each bit has to read the same from then on.
 - A chip has 2 to 16,384 sectors, of 32 to 65,536 bytes each.
 
 ## Batches
@@ -153,30 +155,40 @@ These hold for the real queue on any simulated chip that opens, whatever its sha
 
 proved.stet claims these of each call, in terms that contents.stet defines. runs.stet joins them up: in any run of appends, deliveries, cuts and restarts that begins with an empty queue, the queue's answers agree with a plain list. The lemmas are in proofs/.
 
+These hold for the batch calls on an open queue, if each read gives what the chip held when the call began:
+- **A batch is the longest run of owed reports that keeps both limits,** from the oldest or from just after the id, in order and with their own ids and bytes. It follows that id only if it's owed, and it's empty only if nothing is owed from there on.
+- An acknowledgment that isn't cut or refused moves the queue past just the reports up to its last id, and returns how many.
+- Each call fails just when the Batches section says, or on a cut. Neither reports damage where there's none.
+
 These hold with any driver:
+- **An acknowledgment writes only by calling `mark_delivered` on the oldest report, and only if that one is in its batch.** So wherever it's cut, it marks nothing outside the batch, and leaves no earlier report owed. It erases nothing, and a refused one writes nothing.
 - A report is refused only if it's too large for a sector, if it needs the sector of the queue's oldest report, or after 2^32 laps. A refusal writes nothing.
 - A record's size is written before its report, and it's marked valid only after the whole report is written. `append` erases at most one sector, and `mark_delivered` none.
-- Opening the queue and reading a report write nothing. The scan ends whatever is on the chip, as long as the driver's calls do.
+- Opening the queue and reading a report or a batch write nothing. The scan ends whatever is on the chip, as long as the driver's calls do.
 - A call fails with `PowerCut` exactly when one of its reads, programs or erases does.
 - `mark_delivered` with an id that's later than the oldest report's fails, and writes nothing.
-- Once a cut has interrupted `append` or `mark_delivered`, that queue refuses to append, offer or mark anything.
+- Once a cut has interrupted `append`, `mark_delivered` or `acknowledge`, or a batch call has reported damage, that queue refuses to append, offer or mark anything.
 - No index, conversion or arithmetic in the package goes out of range, apart from the counters named below.
 
 The chip's program only clears bits that it was asked to, and its erase only sets bits of one sector, even when the power fails. One that finishes does all of its work.
 
 ### Where the proofs stop
 - The first list is about `Chip`, with one open queue and nothing else writing to it. A driver of your own has to behave as flash.stet says, and nothing checks that.
+- The runs in runs.stet have no batch calls. `read_batch` writes nothing, and `acknowledge` writes only by `mark_delivered`, but joining those claims to the first list is left to the reader and to tests.
 - They're about calls that return or fail, so they don't rule out a panic.
 - A chip that opens is safe from then on, but may have lost something before. There's no checksum, so a bit that changed by itself can alter a report or its status unnoticed. If one turns to 1 in the newest sector's header, that looks like a torn erase. The sector's reports are then lost without a word, and their ids are used again.
 - An image that's opened with the wrong geometry looks empty if none of its headers is at the start of a sector, as can happen after a cut in sector 0's erase.
 
 ## What's only tested
 - That the chip fails only when an outage has been staged (chip.tests), and that the queue never panics or gives it an address that's off the chip (runs.tests, and tests/outages.tests, which cuts the power at every operation).
+- That the sender and receiver above keep every accepted report once and in order, through lost, repeated and reordered packets and power cuts (demo/batches.tests).
+- That batches mixed with single calls agree with a plain list through cuts (tests/outages.tests), and that an acknowledgment never reads back a status that it has marked (tests/batches.tests).
+- That finding an id reads only its own sector, that large limits cost no more reads, and which address a batch call gives for damage (tests/batches.tests).
 - That a chip of random bytes opens.
 - Which error and address each kind of damage gives: a missing or stale header in an older sector, a stray 0 in a header or in free space, a bad or wiped size or status, or another geometry (flashqueue.tests).
 - That a sector is erased only to be reused, once for each lap (tests/capacity.tests), and that a cut doesn't repeat an erase that had finished.
 - That a saved image opens again.
-- That it copes with half a million reports, and with a chip of 1 GiB (test/full_size.stet).
+- That it copes with half a million reports, with a chip of 1 GiB, and with three million reports in batches (test/full_size.stet).
 
 ## What's checked at run time
 `stet add` tells of three calls of `panic` and three guards. The chip panics if it's given an address or a sector that's off the chip, for a read, a program or an erase. The guards are on counters that go up by one: a sector's erases, and the owed reports in `Queue.open` and in `append`.
