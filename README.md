@@ -164,7 +164,7 @@ These hold with any driver:
 - **An acknowledgment writes only by calling `mark_delivered` on the oldest report, and only if that one is in its batch.** So wherever it's cut, it marks nothing outside the batch, and leaves no earlier report owed. It erases nothing, and a refused one writes nothing.
 - A report is refused only if it's too large for a sector, if it needs the sector of the queue's oldest report, or after 2^32 laps. A refusal writes nothing.
 - A record's size is written before its report, and it's marked valid only after the whole report is written. `append` erases at most one sector, and `mark_delivered` none.
-- Opening the queue and reading a report or a batch write nothing. The scan ends whatever is on the chip, as long as the driver's calls do.
+- Opening the queue and reading a report or a batch write nothing. The scan and an acknowledgment end whatever is on the chip, as long as the driver's calls do.
 - A call fails with `PowerCut` exactly when one of its reads, programs or erases does.
 - `mark_delivered` with an id that's later than the oldest report's fails, and writes nothing.
 - Once a cut has interrupted `append`, `mark_delivered` or `acknowledge`, or a batch call has reported damage, that queue refuses to append, offer or mark anything.
@@ -191,4 +191,4 @@ The chip's program only clears bits that it was asked to, and its erase only set
 - That it copes with half a million reports, with a chip of 1 GiB, and with three million reports in batches (test/full_size.stet).
 
 ## What's checked at run time
-`stet add` tells of three calls of `panic` and three guards. The chip panics if it's given an address or a sector that's off the chip, for a read, a program or an erase. The guards are on counters that go up by one: a sector's erases, and the owed reports in `Queue.open` and in `append`.
+`stet add` tells of three calls of `panic`, three guards and a loop that may not end. The chip panics if it's given an address or a sector that's off the chip, for a read, a program or an erase. The guards are on counters that go up by one: a sector's erases, and the owed reports in `Queue.open` and in `append`. The loop is in `acknowledge`, whose claim proves that it ends.

@@ -554,6 +554,7 @@ pub fn Queue.acknowledge(edit self, first: Int, last: Int) -> Size
 
   claim (fails PowerCut(_)) == chip_lost_power()
   claim if fails PowerCut(_) | Unreadable(_) { @is_interrupted }
+  claim terminates
   claim if old @is_interrupted { fails MustReopen(_) and wrote_nothing() and @is_interrupted }
 
   if @is_interrupted { fail MustReopen {} }
@@ -564,6 +565,7 @@ pub fn Queue.acknowledge(edit self, first: Int, last: Int) -> Size
 
   owed_before = @owed
   while @tail is some(tail) and tail.place.id(@shape) <= last {
+    decreases @owed
     invariant @shape == old @shape and not @is_interrupted
     invariant if @tail is some(oldest) { first <= oldest.place.id(@shape) }
     invariant @owed + Queue.mark_delivered.calls.size == owed_before
