@@ -8,19 +8,21 @@ None.
 2. I'm never handed a half-written report.
 3. No sector is erased while it holds a report that's still owed. A full queue refuses the new report instead.
 4. A report may be offered twice, but once I've marked it delivered it never comes back.
-5. The chip isn't worn out for nothing: a sector is erased only when its space is needed, once for each trip around the ring, unless a cut spoils the erase.
+5. The chip isn't worn out for nothing: a sector is erased only when its space is needed, or when it's the next one and I call `erase_ahead`. Either way that's once for each trip around the ring, also across restarts, unless a cut spoils the erase.
 6. The simulated chip behaves like flash: programming only clears bits, and only erasing a whole sector sets them.
 7. A report keeps its id, and each later report gets a larger one, so I can spot a repeat.
 8. An acknowledgment never marks a report outside its batch, or leaves an earlier one owed, wherever the power is cut.
 9. Reading batch after batch gives exactly the reports that taking them singly would, intact and in order.
 10. With the sender and receiver that README.md shows, every accepted report is kept once and in order, however batches and acknowledgments are lost, repeated or reordered, and wherever the parlour's power is cut, provided that the link comes back.
+11. An append that comes straight after `erase_ahead` has returned never erases.
+12. Without power cuts, however often I call `erase_ahead`, the chip has had at most one more erase in all than if I'd never called it.
 
 ## Other rules
 - The chip doesn't lose bits by itself. A power cut changes any subset of the bits that the program or the erase would have changed, and no others. Each bit then reads the same every time.
 - A report never spans two sectors. So a nearly full queue may refuse a large report and still accept a small one.
 - Space comes back a sector at a time, once all of that sector's reports are delivered. Until then, a half-written record takes up the space that it was given.
 - A report may be empty.
-- A chip on which the scan finds no sector header opens as an empty queue, unless setting bits could make a header at the start of some sector. Any other data on it is erased as its sectors are needed.
+- A chip on which the scan finds no sector header opens as an empty queue, unless setting bits could make a header at the start of some sector. Any other data on it is erased a sector at a time, by `append` or `erase_ahead`.
 - Opening fails with `:other_geometry` if it finds a header that was written for another sector size or count, and with `:damaged_at` if a sector's header has a 0 that no power cut could have left, if an older sector's header is missing, or if one of the queue's sectors holds anything but records and then erased bytes. Nothing is repaired or erased.
 - `mark_delivered` fails with `:damaged_at` if, having marked its report, it meets damage on the way to the next, or finds that the reports end sooner or later than `owed` says. The queue then has to be opened again.
 - An id is *owed* if it's an owed report's, and *old* if `mark_delivered` lets it by as a repeat: it's at least 0, and less than the oldest owed report's or, with nothing owed, the next free place's. The batch calls refuse any other, and write nothing.
@@ -28,5 +30,7 @@ None.
 - An acknowledgment marks each owed report from its first id to its last, oldest first, and erases nothing. It's refused for the first of these that applies: its ids are reversed, one is neither owed nor old, or an earlier report is owed. So only an acknowledgment that's otherwise good asks for sending again.
 - Finding an id reads no sector but its own.
 - Damage that either batch call meets fails it with `:damaged_at`, and the queue then has to be opened again. So it does after a cut in an acknowledgment, but not after one in reading a batch, just as with `oldest`.
+- `erase_ahead` returns false and writes nothing if the next sector still holds an owed report (rule 3), or if the ring has had its last trip, so that no report could use that sector (rule 5). Neither is a failure.
+- A cut in `erase_ahead` means opening the queue again, even if it came while the call was only reading.
 - After 2^32 trips around the ring, new reports are refused as `:worn_out`. Those that are owed can still be delivered.
 - An erase that's cut short counts in `erase_counts`. A chip that's made from an image starts counting at 0.
