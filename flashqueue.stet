@@ -289,9 +289,34 @@ internal fn Queue.place_for(self, report_size: Size) -> Place fails Refusal {
   head = @head else return ring.first_place(0)
   fits = head.offset + record_header_size + report_size <= @shape.sector_size
   turn: Int = if fits { head.turn } else { head.turn + 1 }
-  if @tail is some(tail) and turn >= tail.place.turn + @shape.sector_count { fail :full }
-  if turn / @shape.sector_count > u32.max_value() { fail :worn_out }
+  if @refusal_of(turn) is some(refusal) { fail refusal }
   if fits { head } else { ring.first_place(turn) }
+}
+
+// Returns why this turn can't have its sector, or none if it can.
+internal fn Queue.refusal_of(self, turn: Int) -> Refusal? {
+  if @tail is some(tail) and turn >= tail.place.turn + @shape.sector_count { return :full }
+  if turn / @shape.sector_count > u32.max_value() { return :worn_out }
+  none
+}
+
+// The turn of the next sector to be started.
+internal fn Queue.next_turn(self) -> Int {
+  if @head is some(head) { head.turn + 1 } else { 0 }
+}
+
+// Erases the next sector now, so that an append won't have to, and returns whether it erased. It
+// writes nothing if that sector needs no erase, still holds an owed report, or will never be used
+// again. After a PowerCut, open the queue again, and the same call finishes the job.
+pub fn Queue.erase_ahead(edit self) -> Bool fails PowerCut | MustReopen uses Flash {
+  if @is_interrupted { fail MustReopen {} }
+  turn = @next_turn()
+  if @refusal_of(turn) is not none { return false }
+
+  @is_interrupted = true
+  has_erased = ring.erase_for(@shape, turn)
+  @is_interrupted = false
+  has_erased
 }
 
 // Returns the oldest report that's owed, and goes on returning it until it's marked delivered.

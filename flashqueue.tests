@@ -149,6 +149,21 @@ test "the last lap ends in a refusal, and not in ids that start again"
   expect queue.drain() == [numbered(0), numbered(1)]
 }
 
+test "no sector is erased ahead for a lap that will never come" with Flash = Chip.new(small) {
+  for sector in 0..3 {
+    lap = if sector < 2 { u32.max_value() } else { u32.max_value() - 1 }
+    Flash.program(sector * 64, layout.sector_header(small, lap))
+  }
+
+  var queue = Queue.open()
+  expect queue.erase_ahead()
+  for n in 0..3 { _ = queue.append(numbered(n)) }
+
+  image = copy Flash.image
+  expect not queue.erase_ahead()
+  expect Flash.image == image and Flash.erase_counts == [0, 0, 1]
+}
+
 // Returns the image of a queue that has reports at addresses 21, 42 and 85.
 fn sample_image() -> List<u8> {
   var chip = Chip.new(small)

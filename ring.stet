@@ -388,14 +388,31 @@ pub fn start_turn(shape: Geometry, turn: Turn) {
     turn < shape.sector_count or Flash.program(bytes: [layout.next_released_status]) returned _
   }
 
+  release_for(shape, turn)
+  header = layout.sector_header(shape, u32(turn / shape.sector_count))
+  if not is_ready(shape, turn, header) { Flash.erase(turn % shape.sector_count) }
+  Flash.program(Place { turn, offset: 0 }.address(shape), header)
+}
+
+// Makes the erase that `start_turn` would, without starting the turn. Returns whether there was one
+// to make.
+pub fn erase_for(shape: Geometry, turn: Turn) -> Bool {
+  require turn / shape.sector_count <= u32.max_value()
+
+  header = layout.sector_header(shape, u32(turn / shape.sector_count))
+  if is_ready(shape, turn, header) { return false }
+
+  release_for(shape, turn)
+  Flash.erase(turn % shape.sector_count)
+  true
+}
+
+// Has every later scan leave out what this turn's sector holds from the lap before.
+pub fn release_for(shape: Geometry, turn: Turn) {
   if turn >= shape.sector_count {
     status = Place { turn: turn - 1, offset: layout.sector_status_at }
     Flash.program(status.address(shape), [layout.next_released_status])
   }
-
-  header = layout.sector_header(shape, u32(turn / shape.sector_count))
-  if not is_ready(shape, turn, header) { Flash.erase(turn % shape.sector_count) }
-  Flash.program(Place { turn, offset: 0 }.address(shape), header)
 }
 
 // Whether programming this turn's header would leave exactly it in the sector, and nothing else.
