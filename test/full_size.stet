@@ -75,9 +75,30 @@ fn whole_chip_in_batches(shape: Geometry, report_size: Size, most_reports: Repor
   }
 }
 
+// Goes twice around the largest chip, with a sector for each report.
+fn largest_chip_erased_ahead() {
+  shape = Geometry { sector_size: 65_536, sector_count: 16_384 }
+  var chip = Chip.new(shape), erases = 0
+  start = Clock.monotonic()
+  with Flash = edit chip {
+    var queue = Queue.open()
+    report = List.filled(queue.max_report_size(), u8(0x5a))
+    for _ in 0..2 * shape.sector_count {
+      if queue.erase_ahead() { erases += 1 }
+      id = queue.append(report)
+      queue.mark_delivered(id)
+    }
+  }
+
+  Console.print("{erases} sectors were erased ahead in {Clock.monotonic() - start}")
+  check(erases == shape.sector_count, "each sector is erased ahead of its second lap")
+  check(chip.erase_counts.all(count => count == 1), "no append erases")
+}
+
 fn main() {
   half_a_million_reports()
   largest_chip()
+  largest_chip_erased_ahead()
   whole_chip_in_batches(Geometry { sector_size: 65_536, sector_count: 16_384 }, 65_510, 100)
 
   // Reading through the backlog for each of these batches would take some 10^11 reads.

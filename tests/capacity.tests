@@ -1,13 +1,13 @@
 // Compares the queue's refusals and erases with a model that packs reports into sectors.
 
-import flashqueue { Chip, Geometry, Queue }
+import flashqueue { Chip, Geometry, Queue, Refusal }
 import random
 import flashqueue/flash { Flash }
 
 data ModelSector { free: Int, owed: Int }
 
 // Every sector that has ever been started, oldest first. The chip holds the last few.
-type Model { shape: Geometry, sectors: List<ModelSector> = [] }
+type Model { shape: Geometry, sectors: List<ModelSector> = [], is_next_erased: Bool = false }
 
 // Returns whether there was room. A sector's header takes 21 bytes, and a record's takes 5.
 fn Model.append(edit self, size: Int) -> Bool {
@@ -17,6 +17,7 @@ fn Model.append(edit self, size: Int) -> Bool {
     }
 
     @sectors.push(ModelSector { free: @shape.sector_size - 21, owed: 0 })
+    @is_next_erased = false
   }
 
   edit newest = @sectors[@sectors.size - 1]
@@ -27,6 +28,14 @@ fn Model.append(edit self, size: Int) -> Bool {
 
 fn Model.deliver(edit self) {
   if edit @sectors.first_where(sector => sector.owed > 0) is some(oldest) { oldest.owed -= 1 }
+}
+
+// Returns whether the next sector has something to erase, and nothing that's owed.
+fn Model.erase_ahead(edit self, held_other_data: Bool) -> Bool {
+  if @is_next_erased { return false }
+  reused = @sectors.get(@sectors.size - @shape.sector_count)
+  @is_next_erased = if reused is some(sector) { sector.owed == 0 } else { held_other_data }
+  @is_next_erased
 }
 
 test "it refuses only when it must, and erases only to reuse a sector" (seed: u32) {
@@ -53,5 +62,55 @@ test "it refuses only when it must, and erases only to reuse a sector" (seed: u3
       expect queue.owed == model.sectors.sum(sector => sector.owed)
       expect Flash.erase_counts.sum() == max(model.sectors.size - shape.sector_count, 0)
     }
+  }
+}
+
+fn try_append(edit queue: Queue, report: [u8]) -> Int? {
+  queue.append(report) catch Refusal.full { return none }
+}
+
+test "erasing ahead changes no answer, and only moves an erase earlier" (seed: u32) {
+  var rng = random.new(seed)
+  shape = Geometry { sector_size: rng.between(32, 100), sector_count: rng.between(2, 5) }
+  held_other_data = rng.chance(0.5)
+  image = List.filled(shape.size(), if held_other_data { u8(0x55) } else { 0xff })
+
+  // Both chips get the same reports, and only the early one is erased ahead.
+  var early = Chip.from_image(shape, image) else panic("wrong size")
+  var late = copy early, model = Model { shape }
+  var early_queue = with Flash = edit early { Queue.open() }
+  var late_queue = with Flash = edit late { Queue.open() }
+  for n in 0..400 {
+    calls = rng.below(3)
+    with Flash = edit early {
+      for _ in 0..calls {
+        expect early_queue.erase_ahead() == model.erase_ahead(held_other_data)
+      }
+
+      if rng.chance(0.1) { early_queue = Queue.open() }
+    }
+
+    if rng.chance(if n / 40 % 2 == 0 { 0.2 } else { 0.7 }) {
+      offered = with Flash = edit early { early_queue.oldest() }
+      expect offered == with Flash = edit late { late_queue.oldest() }
+      if offered is some(report) {
+        with Flash = edit early { early_queue.mark_delivered(report.id) }
+        with Flash = edit late { late_queue.mark_delivered(report.id) }
+      }
+
+      model.deliver()
+    } else {
+      report = rng.bytes(rng.between(0, rng.between(0, shape.sector_size - 26)))
+      erases_before = early.erase_counts.sum()
+      id = with Flash = edit early { try_append(edit early_queue, report) }
+      expect id == with Flash = edit late { try_append(edit late_queue, report) }
+      expect model.append(report.size) == (id is not none)
+      expect calls == 0 or early.erase_counts.sum() == erases_before
+    }
+
+    var counts = copy late.erase_counts
+    if model.is_next_erased { counts[model.sectors.size % shape.sector_count] += 1 }
+    expect early.erase_counts == counts
+    expect model.is_next_erased or early.image == late.image
   }
 }

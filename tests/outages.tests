@@ -9,7 +9,13 @@ import flashqueue/flash { Flash }
 
 data Request { most_reports: Int, most_bytes: Int, after: Int? }
 
-type Step = append(List<u8>) | deliver | restart | read_batch(Request) | acknowledge(Int, Int)
+type Step =
+  | append(List<u8>)
+  | deliver
+  | restart
+  | read_batch(Request)
+  | acknowledge(Int, Int)
+  | erase_ahead
 
 type Rig { chip: Chip, queue: Queue, owed: List<Report> = [], newest_id: Int = -1, cuts: Int = 0 }
 
@@ -61,7 +67,25 @@ fn Rig.try_step(edit self, step: Step) {
     :restart => @queue = with Flash = edit @chip { Queue.open() }
     :read_batch(request) => @read_batch(request)
     :acknowledge(first, last) => @acknowledge(first, last)
+    :erase_ahead => @erase_ahead()
   }
+}
+
+fn Rig.erase_ahead(edit self) {
+  was = copy @chip
+  has_erased = with Flash = edit @chip { @queue.erase_ahead() }
+  expect @chip.erase_counts.sum() == was.erase_counts.sum() + if has_erased { 1 } else { 0 }
+  expect has_erased or @chip.image == was.image
+
+  // Whatever earlier cuts have left, not even a report that needs a whole sector erases now.
+  var spare = copy @chip
+  spare.power_on()
+  with Flash = edit spare {
+    var queue = Queue.open()
+    _ = queue.append(List.filled(queue.max_report_size(), u8(0))) catch Refusal.full {}
+  }
+
+  expect spare.erase_counts == @chip.erase_counts
 }
 
 fn Rig.is_owed(self, id: Int) -> Bool { @owed.any(report => report.id == id) }
@@ -162,7 +186,7 @@ fn Rig.run(edit self, step: Step) {
 
   expect survivors(@chip) == @owed
   expect @queue.owed == @owed.size
-  expect step is :append(_) or @chip.erase_counts == erases_before
+  expect step is :append(_) | :erase_ahead or @chip.erase_counts == erases_before
   for report in owed_before {
     sector = report.id / @chip.shape.sector_size % @chip.shape.sector_count
     expect @chip.erase_counts[sector] == erases_before[sector]
@@ -182,6 +206,8 @@ fn workload() -> List<Step> {
   steps
 }
 
+fn erasing_ahead(steps: [Step]) -> List<Step> { steps.flat_map(step => [Step.erase_ahead, step]) }
+
 const tears: List<Tear> = [
   :nothing,
   :everything,
@@ -198,7 +224,7 @@ const tears: List<Tear> = [
 test "the power is cut at every operation of a workload" {
   shape = Geometry { sector_size: 64, sector_count: each(2, 3) }
   tear = tears[each(0..tears.size)]
-  steps = workload()
+  steps = each(workload(), erasing_ahead(workload()))
   var operations = 0
   loop {
     var rig = Rig.new(shape)
@@ -223,14 +249,15 @@ test "the power is cut at every operation on a chip that held other data" {
   mostly_zeros = List.filled_by(shape.size(), at => if at % 64 == 0 { u8(0x80) } else { 0 })
   image = each(mostly_zeros, rng.bytes(shape.size()))
   tear = tears[each(0..tears.size)]
-  steps = workload()
+  appends = copy workload()[..9]
+  steps = each(appends, erasing_ahead(appends))
   var operations = 0
   loop {
     var rig = Rig.new(shape)
     rig.chip = Chip.from_image(shape, image) else panic("wrong size")
     rig.run(:restart)
     rig.chip.power_on_for(operations, tear)
-    for step in steps[..9] { rig.run(step) }
+    for step in steps { rig.run(step) }
     if rig.cuts == 0 {
       expect rig.chip.erase_counts == [1, 1, 1]
       break
@@ -320,11 +347,29 @@ test "batches mix with single calls, through one cut after another" (seed: u32) 
   expect rig.cuts > 10 and rig.chip.erase_counts.sum() > 0
 }
 
+test "erasing ahead mixes with the other calls, through one cut after another" (seed: u32) {
+  var rng = random.new(seed)
+  shape = Geometry { sector_size: rng.between(32, 100), sector_count: rng.between(2, 5) }
+  var rig = Rig.new(shape), cuts_staged = 0
+  for n in 0..300 {
+    if rig.cuts == cuts_staged {
+      rig.chip.power_on_for(rng.below(1 + rng.below(20)), random_tear(edit rng, shape.sector_size))
+      cuts_staged += 1
+    }
+
+    if rng.chance(0.3) { rig.run(:erase_ahead) }
+    rig.run(rig.random_step(edit rng, if n / 30 % 2 == 0 { 0.7 } else { 0.2 }))
+  }
+
+  expect rig.cuts > 10 and rig.chip.erase_counts.sum() > 0
+}
+
 test "a queue that was cut short does nothing until it's opened again" {
   var rig = Rig.new(Geometry { sector_size: 64, sector_count: 2 })
   rig.run(:append(copy "Daisy".bytes))
   rig.chip.power_on_for(1, :everything)
-  expect rig.try_step(each(Step.deliver, :append(copy "Clover".bytes))) fails PowerCut {}
+  step = each(Step.deliver, :append(copy "Clover".bytes), :erase_ahead)
+  expect rig.try_step(step) fails PowerCut {}
 
   rig.chip.power_on()
   image = copy rig.chip.image
@@ -332,6 +377,7 @@ test "a queue that was cut short does nothing until it's opened again" {
     expect rig.queue.append("Bramble") fails MustReopen {}
     expect rig.queue.oldest() fails MustReopen {}
     expect rig.queue.mark_delivered(rig.newest_id) fails MustReopen {}
+    expect rig.queue.erase_ahead() fails MustReopen {}
   }
 
   expect rig.chip.image == image
