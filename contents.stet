@@ -206,6 +206,12 @@ pub spec fn next_id(shape: Geometry, image: [u8]) -> Int {
   }
 }
 
+// Whether the next sector can be started without an erase.
+pub spec fn is_next_ready(shape: Geometry, image: [u8]) -> Bool {
+  turn = newest(shape, image) + 1
+  is_ready_for(sector_of(shape, image, turn), shape, turn)
+}
+
 // Each of these turns has its own header.
 pub spec fn has_headers(shape: Geometry, image: [u8], first: Int, last: Int) -> Bool {
   every turn in first..last + 1 {

@@ -309,6 +309,31 @@ internal fn Queue.next_turn(self) -> Int {
 // writes nothing if that sector needs no erase, still holds an owed report, or will never be used
 // again. After a PowerCut, open the queue again, and the same call finishes the job.
 pub fn Queue.erase_ahead(edit self) -> Bool fails PowerCut | MustReopen uses Flash {
+  // All that it can do is release the next sector and erase it, and only if nothing there is owed.
+  claim before Flash.erase(sector) { not (old self).is_using(sector) }
+  claim before Flash.erase(sector) {
+    sector == if old @head is some(head) { (head.turn + 1) % old @shape.sector_count } else { 0 }
+  }
+
+  claim Flash.erase.calls.size <= 1
+  claim before Flash.program(address, bytes) {
+    old @head is some(head)
+      and address == contents.start_of(old @shape, head.turn) + layout.sector_status_at
+      and bytes == [layout.next_released_status]
+  }
+
+  // It says whether it erased, and the next report goes where it would have gone anyway.
+  claim if succeeds {
+    if result { Flash.erase returned _ } else { wrote_nothing() }
+  }
+
+  claim if succeeds { identical(self, old self) }
+
+  claim (fails PowerCut(_)) == chip_lost_power()
+  claim if fails PowerCut(_) { @is_interrupted }
+  claim (fails MustReopen(_)) == old @is_interrupted
+  claim if old @is_interrupted { wrote_nothing() and @is_interrupted }
+
   if @is_interrupted { fail MustReopen {} }
   turn = @next_turn()
   if @refusal_of(turn) is not none { return false }

@@ -152,3 +152,37 @@ pub fn append(edit chip: Chip, edit queue: Queue, report: [u8]) -> Int {
     calls.append_to_new_turn(edit chip, edit queue, report, place)
   }
 }
+
+// Whether an append could start the next sector without erasing it.
+spec fn is_next_ready(chip: Chip) -> Bool { contents.is_next_ready(chip.shape, chip.image) }
+
+// Whether the next sector is on a lap that a header can count, and the oldest report has left it.
+spec fn is_next_free(chip: Chip) -> Bool {
+  turn = contents.newest(chip.shape, chip.image) + 1
+  turn < (1 << 32) * chip.shape.sector_count
+    and if owed(chip).first() is some(oldest) { oldest.turn > turn - chip.shape.sector_count }
+}
+
+pub fn erase_ahead(edit chip: Chip, edit queue: Queue) -> Bool {
+  spec is_open = calls.is_open(old chip, old queue)
+
+  // Wherever it's cut, no report is lost, changed or brought back, and no id is skipped.
+  claim if is_open {
+    is_sound(chip) and owed(chip) == owed(old chip) and next_id(chip) == next_id(old chip)
+  }
+
+  claim Queue.erase_ahead called
+    and if is_open {
+      fails PowerCut(_) or (succeeds and queue.matches(chip.shape, chip.image))
+    }
+
+  // It erases just if the next sector is free and isn't ready, and then that sector is ready.
+  claim Queue.erase_ahead called
+    and if is_open and succeeds {
+      result == (is_next_free(old chip) and not is_next_ready(old chip))
+        and if result { is_next_ready(chip) } else { chip.image == old chip.image }
+    }
+
+  prove if is_open { is_next_free(chip) == calls.may_erase(chip, queue) }
+  calls.erase_ahead(edit chip, edit queue)
+}

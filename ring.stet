@@ -399,6 +399,16 @@ pub fn start_turn(shape: Geometry, turn: Turn) {
 pub fn erase_for(shape: Geometry, turn: Turn) -> Bool {
   require turn / shape.sector_count <= u32.max_value()
 
+  claim before Flash.erase(_) {
+    turn < shape.sector_count or Flash.program(bytes: [layout.next_released_status]) returned _
+  }
+
+  claim every image: List<u8> {
+    if succeeds and reads_show(shape, image) {
+      result == not contents.is_ready_for(sector_of(shape, image, turn), shape, turn)
+    }
+  }
+
   header = layout.sector_header(shape, u32(turn / shape.sector_count))
   if is_ready(shape, turn, header) { return false }
 

@@ -7,7 +7,7 @@ import ./flash { Geometry, PowerCut }
 import ./flashqueue { Queue, Refusal }
 import ./proved
 
-pub type Step = append(List<u8>) | deliver
+pub type Step = append(List<u8>) | deliver | erase_ahead
 
 // The power comes on for some operations. The queue is opened, and takes steps until they run out
 // or the power does.
@@ -94,6 +94,7 @@ fn Book.run(edit self, edit chip: Chip, steps: [Step]) -> Bool {
     is_right = match step {
       :append(bytes) => @append(edit chip, edit queue, bytes)
       :deliver => @deliver(edit chip, edit queue)
+      :erase_ahead => @erase_ahead(edit chip, edit queue)
     }
 
     if not is_right or queue.owed != @owed.size { return false }
@@ -149,5 +150,16 @@ fn Book.deliver(edit self, edit chip: Chip, edit queue: Queue) -> Bool {
   proved.mark_delivered(edit chip, edit queue, report.id)
   @owed = @if_done
   @last_delivered = report.id
+  true
+}
+
+// The list stays as it is, whether or not the call is cut.
+fn Book.erase_ahead(self, edit chip: Chip, edit queue: Queue) -> Bool {
+  claim about_calls()
+    and if @is_sure(old chip, old queue) {
+      if succeeds { result and @is_sure(chip, queue) } else { fails PowerCut(_) and @allows(chip) }
+    }
+
+  _ = proved.erase_ahead(edit chip, edit queue)
   true
 }

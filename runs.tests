@@ -8,6 +8,7 @@ test "the proved run doesn't panic" (seed: u32) {
     var steps = List<Step>()
     for _ in 0..12 {
       steps.push(if rng.chance(0.5) { :deliver } else { :append(rng.bytes(rng.below(12))) })
+      if rng.chance(0.2) { steps.push(:erase_ahead) }
     }
 
     spells.push(Spell { operations: rng.below(60), tear: :scattered(n), steps })

@@ -1,7 +1,7 @@
 // Helpers for proved.stet. All that each does is make one real call of the queue on the simulated
 // chip. Their claims take it a step at a time from the chip's bytes to the reports that it owes.
 
-import ../chip { Chip }
+import ../chip { Chip, is_erased }
 import ../contents { Owed }
 import ../flash { Flash, PowerCut, erased_byte }
 import ../flashqueue { Queue, Refusal }
@@ -226,6 +226,7 @@ fn append_in_stages(
     if applies { stages.may_be_ready(plan) }
     unfold Queue.append
     unfold ring.start_turn
+    unfold ring.release_for
     unfold ring.write_record
     unfold ring.is_ready
     unfold ring.is_blank_from
@@ -233,4 +234,78 @@ fn append_in_stages(
   }
 
   with Flash = edit chip { queue.append(report) }
+}
+
+// Whether the queue is in working order, and its next turn can have a sector.
+pub spec fn may_erase(chip: Chip, queue: Queue) -> Bool {
+  queue.shape == chip.shape
+    and not queue.is_interrupted
+    and queue.refusal_of(queue.next_turn()) is none
+}
+
+pub fn erase_ahead(edit chip: Chip, edit queue: Queue) -> Bool {
+  spec applies = is_open(old chip, old queue) and may_erase(old chip, old queue)
+  spec shape = old chip.shape
+
+  claim if applies { writes.is_same_queue(shape, old chip.image, chip.image) }
+  claim Queue.erase_ahead called
+    and if applies and succeeds {
+      result == not contents.is_next_ready(shape, old chip.image)
+        and contents.is_next_ready(shape, chip.image)
+    }
+
+  released: ProofOnly<List<u8>> = proof_only(writes.after_release(chip.shape, chip.image))
+  spec was = chip.image
+  proof if applies { writes.release(shape, was) }
+  has_erased = erase_ahead_bytes(edit chip, edit queue, released) catch problem {
+    proof if applies and chip.image != was and chip.image != released {
+      writes.erased_spare(shape, released, chip.image, false)
+    }
+
+    fail problem
+  }
+
+  proof if applies and has_erased { writes.erased_spare(shape, released, chip.image, true) }
+  has_erased
+}
+
+// What `erase_ahead` does to the chip's bytes.
+fn erase_ahead_bytes(edit chip: Chip, edit queue: Queue, released: ProofOnly<List<u8>>) -> Bool {
+  spec shape = old chip.shape
+  spec was = old chip.image
+  spec turn = (old queue).next_turn()
+  spec sector = turn % shape.sector_count
+  spec applies = may_erase(old chip, old queue) and writes.is_released(shape, was, released, turn)
+
+  // It reads only before it writes. This meets the condition of the claims in ring.stet.
+  claim every ring.read_bytes(address, found) returned _ {
+    address + found.size <= was.size and found == was[address..address + found.size]
+  }
+
+  claim Queue.erase_ahead called
+    and ring.reads_show(shape, was)
+    and if applies and succeeds {
+      result == not contents.is_ready_for(contents.sector_of(shape, was, turn), shape, turn)
+    }
+
+  claim if applies and succeeds {
+    if result { is_erased(shape, released, chip.image, sector, true) } else { chip.image == was }
+  }
+
+  claim if applies and fails {
+    chip.image == was
+      or chip.image == released
+      or is_erased(shape, released, chip.image, sector, false)
+  }
+
+  proof {
+    unfold Queue.erase_ahead
+    unfold ring.erase_for
+    unfold ring.release_for
+    unfold ring.is_ready
+    unfold ring.is_blank_from
+    unfold ring.read_bytes
+  }
+
+  with Flash = edit chip { queue.erase_ahead() }
 }

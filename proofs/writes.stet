@@ -1,6 +1,7 @@
 // Lemmas for proved.stet: what each of the queue's writes, whole or torn, does to a chip's
 // contents.
 
+import ../chip { is_erased }
 import ../contents {
   Owed, has_safe_header, lap_of, turn_in, next_id, all_owed, first_kept, free_at, free_from,
   header_of, is_blank, is_sound, newest, owed_from, owed_in, record_end, sector_of, start_of,
@@ -296,6 +297,14 @@ pub spec fn has_spare(shape: Geometry, image: [u8]) -> Bool {
   first_kept(shape, image, last) == max(last + 2 - shape.sector_count, 0)
 }
 
+// Whether a chip is still sound, and has the same reports and the same next free place.
+pub spec fn is_same_queue(shape: Geometry, was: [u8], now: [u8]) -> Bool {
+  is_sound(shape, now)
+    and all_owed(shape, now) == all_owed(shape, was)
+    and newest(shape, now) == newest(shape, was)
+    and next_id(shape, now) == next_id(shape, was)
+}
+
 // Releasing a sector that owes nothing loses nothing.
 pub proof fn release(shape: Geometry, was: [u8]) {
   spec now = after_release(shape, was)
@@ -305,7 +314,7 @@ pub proof fn release(shape: Geometry, was: [u8]) {
   require is_sound(shape, was), owed.size == 0 or owed[0].turn > last + 1 - shape.sector_count
 
   claim is_released(shape, was, now, last + 1)
-  claim is_appended(shape, was, now, []) and newest(shape, now) == last and has_spare(shape, now)
+  claim is_same_queue(shape, was, now) and has_spare(shape, now)
 
   if last + 1 < shape.sector_count { return }
 
@@ -373,7 +382,7 @@ pub proof fn half_started_turn(shape: Geometry, was: [u8], now: [u8], lap: u32) 
   require is_sound(shape, was), has_spare(shape, was), changes_only(shape, was, now, turn)
   require is_half_started(shape, sector_of(shape, was, turn), sector_of(shape, now, turn), lap)
 
-  claim is_appended(shape, was, now, [])
+  claim is_same_queue(shape, was, now)
 
   first = first_kept(shape, was, last)
   sectors_are_kept(shape, was, now, turn)
@@ -385,6 +394,31 @@ pub proof fn half_started_turn(shape: Geometry, was: [u8], now: [u8], lap: u32) 
 
   is_newest(shape, now, last)
   prove first_kept(shape, now, last) == first
+}
+
+// Erasing the spare sector doesn't show, even if it's torn. If it's whole, the sector is ready.
+pub proof fn erased_spare(shape: Geometry, was: [u8], now: [u8], is_whole: Bool) {
+  spec turn = newest(shape, was) + 1
+
+  require is_sound(shape, was), has_spare(shape, was), turn / shape.sector_count <= u32.max_value()
+  require is_erased(shape, was, now, turn % shape.sector_count, is_whole)
+
+  claim is_same_queue(shape, was, now)
+  claim if is_whole { contents.is_next_ready(shape, now) }
+
+  erased_sector(shape, was, now, turn, is_whole)
+  half_started_turn(shape, was, now, u32(turn / shape.sector_count))
+}
+
+proof fn erased_sector(shape: Geometry, was: [u8], now: [u8], turn: Int, is_whole: Bool) {
+  spec sector = sector_of(shape, now, turn)
+
+  require turn >= 0, turn / shape.sector_count <= u32.max_value(), was.size == shape.size()
+  require is_erased(shape, was, now, turn % shape.sector_count, is_whole)
+
+  claim changes_only(shape, was, now, turn)
+  claim layout.is_torn_from(header_of(sector), header_of(sector_of(shape, was, turn)))
+  claim if is_whole { contents.is_ready_for(sector, shape, turn) }
 }
 
 // A turn is the newest if it has its header, and no sector names a later one.
