@@ -81,6 +81,9 @@ pub Chip is Flash {
 
   fn erase(edit self, sector: Size) {
     claim is_erased(old @shape, old @image, @image, sector, succeeds)
+    claim if succeeds or @image != old @image {
+      @erase_counts[sector] == (old @erase_counts)[sector] + 1
+    }
 
     if sector >= @shape.sector_count { panic("an erase is past the end of the chip") }
     start = sector * @shape.sector_size

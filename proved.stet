@@ -186,3 +186,22 @@ pub fn erase_ahead(edit chip: Chip, edit queue: Queue) -> Bool {
   prove if is_open { is_next_free(chip) == calls.may_erase(chip, queue) }
   calls.erase_ahead(edit chip, edit queue)
 }
+
+// An append that comes straight after `erase_ahead` never erases, even with a restart between them.
+pub fn next_append_erases(
+  edit chip: Chip,
+  edit queue: Queue,
+  restarts: Bool,
+  report: [u8],
+) -> Bool {
+  claim if succeeds {
+    Queue.append called and if calls.is_open(old chip, old queue) { not result }
+  }
+
+  _ = erase_ahead(edit chip, edit queue)
+  if restarts { queue = open(edit chip) }
+  erases_before = copy chip.erase_counts
+  prove if calls.is_open(chip, queue) { is_next_free(chip) == calls.may_erase(chip, queue) }
+  _ = calls.append_for_wear(edit chip, edit queue, report) catch _ {}
+  chip.erase_counts != erases_before
+}

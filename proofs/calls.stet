@@ -256,16 +256,17 @@ pub fn erase_ahead(edit chip: Chip, edit queue: Queue) -> Bool {
 
   released: ProofOnly<List<u8>> = proof_only(writes.after_release(chip.shape, chip.image))
   spec was = chip.image
+  spec turn = queue.next_turn()
   proof if applies { writes.release(shape, was) }
   has_erased = erase_ahead_bytes(edit chip, edit queue, released) catch problem {
     proof if applies and chip.image != was and chip.image != released {
-      writes.erased_spare(shape, released, chip.image, false)
+      writes.erased_spare(shape, released, chip.image, turn, false)
     }
 
     fail problem
   }
 
-  proof if applies and has_erased { writes.erased_spare(shape, released, chip.image, true) }
+  proof if applies and has_erased { writes.erased_spare(shape, released, chip.image, turn, true) }
   has_erased
 }
 
@@ -308,4 +309,63 @@ fn erase_ahead_bytes(edit chip: Chip, edit queue: Queue, released: ProofOnly<Lis
   }
 
   with Flash = edit chip { queue.erase_ahead() }
+}
+
+// `append` only erases if `erase_ahead` would have.
+pub fn append_for_wear(edit chip: Chip, edit queue: Queue, report: [u8]) -> Int {
+  spec is_free = may_erase(old chip, old queue)
+  spec is_due = is_free and not contents.is_next_ready(old chip.shape, old chip.image)
+
+  claim Queue.append called
+    and if is_open(old chip, old queue) and not is_due {
+      chip.erase_counts == old chip.erase_counts
+    }
+
+  released: ProofOnly<List<u8>> = proof_only(writes.after_release(chip.shape, chip.image))
+  proof if is_open(chip, queue) and is_free { writes.release(chip.shape, chip.image) }
+  append_erases(edit chip, edit queue, report, released)
+}
+
+// What `append` does to the chip's counts of erases.
+fn append_erases(
+  edit chip: Chip,
+  edit queue: Queue,
+  report: [u8],
+  released: ProofOnly<List<u8>>,
+) -> Int {
+  spec shape = old chip.shape
+  spec turn = (old queue).next_turn()
+  spec applies =
+    may_erase(old chip, old queue) and writes.is_released(shape, old chip.image, released, turn)
+  spec is_ready = contents.is_ready_for(contents.sector_of(shape, released, turn), shape, turn)
+
+  // It reads only between the release and the erase, so the claim of `is_ready` applies.
+  claim every ring.read_bytes(address, found) returned _ {
+    if applies {
+      address + found.size <= released.size and found == released[address..address + found.size]
+    }
+  }
+
+  claim ring.is_ready returned false or chip.erase_counts == old chip.erase_counts
+  claim if applies and ring.reads_show(shape, released) and ring.is_ready returned false {
+    not is_ready
+  }
+
+  claim Queue.append called
+    and if applies and is_ready { chip.erase_counts == old chip.erase_counts }
+  claim if old queue.shape == shape and not may_erase(old chip, old queue) {
+    chip.erase_counts == old chip.erase_counts
+  }
+
+  proof {
+    unfold Queue.append
+    unfold ring.start_turn
+    unfold ring.release_for
+    unfold ring.write_record
+    unfold ring.is_ready
+    unfold ring.is_blank_from
+    unfold ring.read_bytes
+  }
+
+  with Flash = edit chip { queue.append(report) }
 }

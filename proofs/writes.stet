@@ -315,6 +315,7 @@ pub proof fn release(shape: Geometry, was: [u8]) {
 
   claim is_released(shape, was, now, last + 1)
   claim is_same_queue(shape, was, now) and has_spare(shape, now)
+  claim sector_of(shape, now, last + 1) == sector_of(shape, was, last + 1)
 
   if last + 1 < shape.sector_count { return }
 
@@ -332,6 +333,7 @@ pub proof fn release(shape: Geometry, was: [u8]) {
   prove first_kept(shape, now, last) == kept
   later_records_are_kept(sector_was, sector_now, last, sector_header_size)
   turns_are_kept(shape, was, now, last, kept, last - 1)
+  turns_are_kept(shape, was, now, last, last + 1, last + 1)
   prove is_blank(sector_now, free_at(sector_now))
   prove is_sound(shape, now)
   if owed.size > 0 {
@@ -397,10 +399,9 @@ pub proof fn half_started_turn(shape: Geometry, was: [u8], now: [u8], lap: u32) 
 }
 
 // Erasing the spare sector doesn't show, even if it's torn. If it's whole, the sector is ready.
-pub proof fn erased_spare(shape: Geometry, was: [u8], now: [u8], is_whole: Bool) {
-  spec turn = newest(shape, was) + 1
-
-  require is_sound(shape, was), has_spare(shape, was), turn / shape.sector_count <= u32.max_value()
+pub proof fn erased_spare(shape: Geometry, was: [u8], now: [u8], turn: Int, is_whole: Bool) {
+  require is_sound(shape, was), has_spare(shape, was)
+  require turn == newest(shape, was) + 1, turn / shape.sector_count <= u32.max_value()
   require is_erased(shape, was, now, turn % shape.sector_count, is_whole)
 
   claim is_same_queue(shape, was, now)
