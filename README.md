@@ -41,6 +41,7 @@ That's demo/basic.stet. It prints that the power failed, and sends Daisy's and C
 | `queue.mark_delivered(id)` | Marks that report delivered. An earlier id does nothing, and a later one fails. |
 | `queue.read_batch(most_reports, most_bytes, after: id)` | Returns the longest run of owed reports that keeps both limits, and the id that it follows. `after` is optional. |
 | `queue.acknowledge(first, last)` | Marks the owed reports from one id to the other as delivered, and returns how many that was. |
+| `queue.erase_ahead()` | Erases the next sector now, so that an append won't have to, and returns whether it erased. |
 | `queue.owed`, `queue.max_report_size()` | How many reports wait, and the largest that fits: a sector less 26 bytes. |
 | `chip.power_on_for(n, tear)` | Stages an outage after n operations. The `Tear` says which bits the next one reaches. |
 | `chip.power_on()` | Restores the power. |
@@ -54,6 +55,15 @@ That's demo/basic.stet. It prints that the power failed, and sends Daisy's and C
 - **Damage anywhere in the queue stops the chip from opening,** and no call salvages the rest. Other data that's safe to erase opens as an empty queue, and is overwritten.
 - **The chip mustn't lose bits by itself,** since there's no checksum. A cut may change any of the bits that its program or erase would have, and no others, and each bit has to read the same from then on.
 - A chip has 2 to 16,384 sectors, of 32 to 65,536 bytes each.
+
+## Erasing ahead
+An erase is by far the slowest thing that a real chip does. With 4,096-byte sectors and 42-byte reports, one append in 86 has to make one before its report is safe. **Call `queue.erase_ahead()` whenever the parlour is idle,** such as between cows, and the next append won't erase. It's best made after marking reports delivered, since that's what frees a sector.
+
+- **It erases only the next sector:** the one after the newest in the ring, or sector 0 if none has been started. So in a long run of appends with no call between them, a second new sector is erased by its append, as usual.
+- **It's fine to call it often.** Its erase takes the place of the append's, also after a restart, so without power cuts the chip has had at most one erase more than if you'd never called it. A call with nothing to do reads at most that one sector.
+- **It returns false and leaves the chip unchanged** if the sector needs no erase, if it still holds an owed report, or if the ring has had its last lap. In the last two cases, an append that needs the sector is refused.
+- **It doesn't start the sector.** Reports go on filling the newest one, with the ids that they'd have had anyway.
+- **After a `PowerCut`, open the queue again,** as after one in `append`. The same call then finishes the job.
 
 ## Batches
 An id is *owed* if it's an owed report's, and *old* if `mark_delivered` lets it by as a repeat. Both calls fail with `UnknownId` for any other, and write nothing.
@@ -138,7 +148,7 @@ That's demo/batches.stet. It prints the seven reports, once each and in order, a
 ## How it works
 A record takes five bytes more than its report. Its size is written first, then the report, and then a status bit is cleared to mark it valid. Another is cleared when it's delivered. Sizes and sector headers are stored beside their complements, so a torn one is always noticed. layout.stet has the details.
 
-A sector is erased only when the ring comes around to it and a new report needs its space. Before that, a bit in the newest sector's header marks it released, so that a half-finished erase can't bring delivered reports back.
+A sector is erased only when the ring comes around to it, and either a new report needs its space or `erase_ahead` is called. Before that, a bit in the newest sector's header marks it released, so that a half-finished erase can't bring delivered reports back. Nothing records that the erase was made: the queue reads the sector to see whether it needs one.
 
 demo/parlour.stet passes 300,000 made-up reports through a 64 KiB chip, with some 200 power cuts, a failing uplink and lost acknowledgments. It takes about 40 ms, and erases once for every 88 reports:
 
@@ -150,10 +160,12 @@ These hold for the real queue on any simulated chip that opens, whatever its sha
 - `oldest` offers the first report that the chip owes, with the bytes and the id that it was accepted with. It never offers a record that isn't marked valid.
 - Each report's id is larger than that of every report before it, across restarts too.
 - `append` changes no owed report, and erases no sector that holds one. When it adds to a sector, it programs only its own record's bytes.
+- `erase_ahead` loses, changes and brings back no report, and leaves the next free place where it was. Unless it's cut, it erases just if the next sector owes nothing, has a lap left, and holds something besides erased bytes and part of its new header. Otherwise it leaves the chip unchanged.
+- **An append that comes straight after `erase_ahead` has returned never erases,** even with a restart between them.
 - After `Queue.open`, and after any call that isn't cut, the queue's count, its oldest report and its next free place are those on the chip.
-- An erased chip opens, and no cut makes a call report damage. Only a cut can make a later `Queue.open` or `oldest` fail, or `mark_delivered` with the oldest report's id.
+- An erased chip opens, and no cut makes a call report damage. Only a cut can make a later `Queue.open`, `oldest` or `erase_ahead` fail, or `mark_delivered` with the oldest report's id.
 
-proved.stet claims these of each call, in terms that contents.stet defines. runs.stet joins them up: in any run of appends, deliveries, cuts and restarts that begins with an empty queue, the queue's answers agree with a plain list. The lemmas are in proofs/.
+proved.stet claims these of each call, in terms that contents.stet defines. runs.stet joins them up: in any run of appends, deliveries, erases ahead, cuts and restarts that begins with an empty queue, the queue's answers agree with a plain list. The lemmas are in proofs/.
 
 These hold for the batch calls on an open queue, if each read gives what the chip held when the call began:
 - **A batch is the longest run of owed reports that keeps both limits,** from the oldest or from just after the id, in order and with their own ids and bytes. It follows that id only if it's owed, and it's empty only if nothing is owed from there on.
@@ -164,10 +176,11 @@ These hold with any driver:
 - **An acknowledgment writes only by calling `mark_delivered` on the oldest report, and only if that one is in its batch.** So wherever it's cut, it marks nothing outside the batch, and leaves no earlier report owed. It erases nothing, and a refused one writes nothing.
 - A report is refused only if it's too large for a sector, if it needs the sector of the queue's oldest report, or after 2^32 laps. A refusal writes nothing.
 - A record's size is written before its report, and it's marked valid only after the whole report is written. `append` erases at most one sector, and `mark_delivered` none.
+- `erase_ahead` erases only the next sector, at most once, and never one from the queue's oldest report's to its newest. All that it programs is the bit that releases that sector. It returns true only if it erased, and false only if it wrote nothing.
 - Opening the queue and reading a report or a batch write nothing. The scan and an acknowledgment end whatever is on the chip, as long as the driver's calls do.
 - A call fails with `PowerCut` exactly when one of its reads, programs or erases does.
 - `mark_delivered` with an id that's later than the oldest report's fails, and writes nothing.
-- Once a cut has interrupted `append`, `mark_delivered` or `acknowledge`, or a batch call has reported damage, that queue refuses to append, offer or mark anything.
+- Once a cut has interrupted `append`, `erase_ahead`, `mark_delivered` or `acknowledge`, or a batch call has reported damage, that queue refuses to append, erase, offer or mark anything.
 - No index, conversion or arithmetic in the package goes out of range, apart from the counters named below.
 
 The chip's program only clears bits that it was asked to, and its erase only sets bits of one sector, even when the power fails. One that finishes does all of its work.
@@ -177,7 +190,7 @@ The chip's program only clears bits that it was asked to, and its erase only set
 - The runs in runs.stet have no batch calls. `read_batch` writes nothing, and `acknowledge` writes only by `mark_delivered`, but joining those claims to the first list is left to the reader and to tests.
 - They're about calls that return or fail, so they don't rule out a panic.
 - A chip that opens is safe from then on, but may have lost something before. There's no checksum, so a bit that changed by itself can alter a report or its status unnoticed. If one turns to 1 in the newest sector's header, that looks like a torn erase. The sector's reports are then lost without a word, and their ids are used again.
-- An image that's opened with the wrong geometry looks empty if none of its headers is at the start of a sector, as can happen after a cut in sector 0's erase.
+- An image that's opened with the wrong geometry looks empty if none of its headers is at the start of a sector, as can happen from sector 0's erase until it's started again. That takes a cut, or a call of `erase_ahead`.
 
 ## What's only tested
 - That the chip fails only when an outage has been staged (chip.tests), and that the queue never panics or gives it an address that's off the chip (runs.tests, and tests/outages.tests, which cuts the power at every operation).
@@ -187,8 +200,9 @@ The chip's program only clears bits that it was asked to, and its erase only set
 - That a chip of random bytes opens.
 - Which error and address each kind of damage gives: a missing or stale header in an older sector, a stray 0 in a header or in free space, a bad or wiped size or status, or another geometry (flashqueue.tests).
 - That a sector is erased only to be reused, once for each lap (tests/capacity.tests), and that a cut doesn't repeat an erase that had finished.
+- That erasing ahead costs at most one more erase in all, and that every id and refusal is the one that a chip without the calls gives (tests/capacity.tests).
 - That a saved image opens again.
-- That it copes with half a million reports, with a chip of 1 GiB, and with three million reports in batches (test/full_size.stet).
+- That it copes with half a million reports, with a chip of 1 GiB, with erasing ahead all around that chip, and with three million reports in batches (test/full_size.stet).
 
 ## What's checked at run time
 `stet add` tells of three calls of `panic`, three guards and a loop that may not end. The chip panics if it's given an address or a sector that's off the chip, for a read, a program or an erase. The guards are on counters that go up by one: a sector's erases, and the owed reports in `Queue.open` and in `append`. The loop is in `acknowledge`, whose claim proves that it ends.
