@@ -52,12 +52,12 @@ That's demo/basic.stet. It prints that the power failed, and sends Daisy's and C
 - **Ids only grow,** and last across restarts, so a receiver spots a repeat by remembering the last id that it got. They start again if you erase the whole chip, so the receiver then has to forget that id.
 - **Erase a chip of zeros before its first use,** by `Flash.erase` of each sector. `Queue.open` fails with `:damaged_at` on any old data that a torn erase could turn into a sector's header. If the chip already has a queue, erase just the sectors that hold only zeros.
 - **Keep one open queue for each chip,** and open it with the right geometry. Nothing checks the first, and two queues would write over each other's reports. The queue reaches the chip through the `Flash` port in flash.stet, which a driver of your own can provide.
-- **Damage anywhere in the queue stops the chip from opening,** and no call salvages the rest. Other data that's safe to erase opens as an empty queue, and is overwritten.
+- **Damage that the scan finds stops the chip from opening,** and no call salvages the rest. Other data that's safe to erase opens as an empty queue, and is overwritten.
 - **The chip mustn't lose bits by itself,** since there's no checksum. A cut may change any of the bits that its program or erase would have, and no others, and each bit has to read the same from then on.
 - A chip has 2 to 16,384 sectors, of 32 to 65,536 bytes each.
 
 ## Erasing ahead
-An erase is by far the slowest thing that a real chip does. With 4,096-byte sectors and 42-byte reports, one append in 86 has to make one before its report is safe. **Call `queue.erase_ahead()` whenever the parlour is idle,** such as between cows, and the next append won't erase. It's best made after marking reports delivered, since that's what frees a sector.
+An erase is by far the slowest thing that a real chip does. With 4,096-byte sectors and 42-byte reports, one append in 86 has to make one before its report is safe. **Call `queue.erase_ahead()` whenever the parlour is idle,** such as between cows, and an append that comes straight after it won't erase. Call it again after marking reports delivered, since that can free a sector that it had to leave alone.
 
 - **It erases only the next sector:** the one after the newest in the ring, or sector 0 if none has been started. So in a long run of appends with no call between them, a second new sector is erased by its append, as usual.
 - **It's fine to call it often.** Its erase takes the place of the append's, also after a restart, so without power cuts the chip has had at most one erase more than if you'd never called it. A call with nothing to do reads at most that one sector.
@@ -155,28 +155,28 @@ demo/parlour.stet passes 300,000 made-up reports through a 64 KiB chip, with som
     stet build demo/parlour.stet -o tmp/parlour && tmp/parlour
 
 ## What's proved
-These hold for the real queue on any simulated chip that opens, whatever its shape and whatever it held before, wherever the power is cut and whichever bits the cut tears.
+These hold for `Queue.open`, `append`, `oldest`, `mark_delivered` and `erase_ahead`, on any simulated chip that opens, wherever the power is cut and whichever bits the cut tears:
 - **An accepted report stays on the chip, intact and in order, until it's marked delivered,** and then never comes back. One whose `append` was cut is there whole or not at all. A cut `mark_delivered` removes its own report or none.
 - `oldest` offers the first report that the chip owes, with the bytes and the id that it was accepted with. It never offers a record that isn't marked valid.
 - Each report's id is larger than that of every report before it, across restarts too.
 - `append` changes no owed report, and erases no sector that holds one. When it adds to a sector, it programs only its own record's bytes.
-- `erase_ahead` loses, changes and brings back no report, and leaves the next free place where it was. Unless it's cut, it erases just if the next sector owes nothing, has a lap left, and holds something besides erased bytes and part of its new header. Otherwise it leaves the chip unchanged.
+- `erase_ahead` loses, changes and brings back no report, and leaves the next free place where it was. Unless it's cut, it erases the next sector if an append could use that sector and would have to erase it first, and otherwise leaves the chip unchanged.
 - **An append that comes straight after `erase_ahead` has returned never erases,** even with a restart between them.
-- After `Queue.open`, and after any call that isn't cut, the queue's count, its oldest report and its next free place are those on the chip.
-- An erased chip opens, and no cut makes a call report damage. Only a cut can make a later `Queue.open`, `oldest` or `erase_ahead` fail, or `mark_delivered` with the oldest report's id.
+- Unless a call is cut, the queue agrees with the chip on how many reports are owed, which is the oldest, and where the next one goes.
+- An erased chip opens, and no cut makes a call report damage. Once a chip has opened, only a cut can stop you from opening it again, reading its oldest report, marking that one delivered or erasing ahead.
 
 proved.stet claims these of each call, in terms that contents.stet defines. runs.stet joins them up: in any run of appends, deliveries, erases ahead, cuts and restarts that begins with an empty queue, the queue's answers agree with a plain list. The lemmas are in proofs/.
 
-These hold for the batch calls on an open queue, if each read gives what the chip held when the call began:
+These hold for one batch call, if the queue agrees with an undamaged chip and the driver reads that chip correctly:
 - **A batch is the longest run of owed reports that keeps both limits,** from the oldest or from just after the id, in order and with their own ids and bytes. It follows that id only if it's owed, and it's empty only if nothing is owed from there on.
-- An acknowledgment that isn't cut or refused moves the queue past just the reports up to its last id, and returns how many.
+- An acknowledgment that isn't cut or refused moves the open queue past just the reports up to its last id, and returns how many.
 - Each call fails just when the Batches section says, or on a cut. Neither reports damage where there's none.
 
-These hold with any driver:
-- **An acknowledgment writes only by calling `mark_delivered` on the oldest report, and only if that one is in its batch.** So wherever it's cut, it marks nothing outside the batch, and leaves no earlier report owed. It erases nothing, and a refused one writes nothing.
-- A report is refused only if it's too large for a sector, if it needs the sector of the queue's oldest report, or after 2^32 laps. A refusal writes nothing.
+These hold with any driver. Here the oldest report is the one that the open queue remembers as oldest:
+- **An acknowledgment only ever marks the oldest report, and only if that one is in its batch,** wherever it's cut. It erases nothing, and a refused one writes nothing.
+- A report is refused only if it's too large for a sector, if it needs the oldest report's sector, or after 2^32 laps. A refusal writes nothing.
 - A record's size is written before its report, and it's marked valid only after the whole report is written. `append` erases at most one sector, and `mark_delivered` none.
-- `erase_ahead` erases only the next sector, at most once, and never one from the queue's oldest report's to its newest. All that it programs is the bit that releases that sector. It returns true only if it erased, and false only if it wrote nothing.
+- `erase_ahead` erases only the next sector, at most once, and never if the oldest report or a later one is in it. All that it programs is the bit that releases that sector. It returns true only if it erased, and false only if it wrote nothing.
 - Opening the queue and reading a report or a batch write nothing. The scan and an acknowledgment end whatever is on the chip, as long as the driver's calls do.
 - A call fails with `PowerCut` exactly when one of its reads, programs or erases does.
 - `mark_delivered` with an id that's later than the oldest report's fails, and writes nothing.
@@ -187,15 +187,16 @@ The chip's program only clears bits that it was asked to, and its erase only set
 
 ### Where the proofs stop
 - The first list is about `Chip`, with one open queue and nothing else writing to it. A driver of your own has to behave as flash.stet says, and nothing checks that.
-- The runs in runs.stet have no batch calls. `read_batch` writes nothing, and `acknowledge` writes only by `mark_delivered`, but joining those claims to the first list is left to the reader and to tests.
-- They're about calls that return or fail, so they don't rule out a panic.
-- A chip that opens is safe from then on, but may have lost something before. There's no checksum, so a bit that changed by itself can alter a report or its status unnoticed. If one turns to 1 in the newest sector's header, that looks like a torn erase. The sector's reports are then lost without a word, and their ids are used again.
+- **The first list isn't proved for a program that calls `acknowledge`.** That call writes only by `mark_delivered`, but what it leaves on the chip, and that the next report still goes in the right place, are only tested.
+- The proof of an acknowledgment's count assumes that the call never reads back a status that it has marked. That's only tested (tests/batches.tests).
+- The claims are about calls that return or fail, so they don't rule out a panic.
+- A chip that opens is safe from then on, but may have lost something before. There's no checksum, so a bit that changed by itself can alter or lose a report unnoticed. In the newest sector's header, one can lose a whole sector's reports without a word, and their ids may be used again.
 - An image that's opened with the wrong geometry looks empty if none of its headers is at the start of a sector, as can happen from sector 0's erase until it's started again. That takes a cut, or a call of `erase_ahead`.
 
 ## What's only tested
 - That the chip fails only when an outage has been staged (chip.tests), and that the queue never panics or gives it an address that's off the chip (runs.tests, and tests/outages.tests, which cuts the power at every operation).
 - That the sender and receiver above keep every accepted report once and in order, through lost, repeated and reordered packets and power cuts (demo/batches.tests).
-- That batches mixed with single calls agree with a plain list through cuts (tests/outages.tests), and that an acknowledgment never reads back a status that it has marked (tests/batches.tests).
+- That batches mixed with single calls agree with a plain list through cuts, and that a cut acknowledgment leaves only its earliest reports marked on the chip, with none skipped (tests/outages.tests, tests/batches.tests).
 - That finding an id reads only its own sector, that large limits cost no more reads, and which address a batch call gives for damage (tests/batches.tests).
 - That a chip of random bytes opens.
 - Which error and address each kind of damage gives: a missing or stale header in an older sector, a stray 0 in a header or in free space, a bad or wiped size or status, or another geometry (flashqueue.tests).
