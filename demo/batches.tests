@@ -95,3 +95,87 @@ test "every accepted report is kept once and in order, whatever the link and the
   expect kept.all(report => farm.accepted.has(report) or farm.unsure.has(report.bytes))
   expect every i in 1..kept.size { kept[i - 1].id < kept[i].id }
 }
+
+const small = Geometry { sector_size: 64, sector_count: 3 }
+
+fn report_of(id: Int, text: Str) -> Report { Report { id, bytes: copy text.bytes } }
+
+// The parlour's end of a link that loses nothing.
+type Parlour { chip: Chip, queue: Queue, sender: Sender = Sender {} }
+
+fn Parlour.new(take chip: Chip = Chip.new(small)) -> Parlour {
+  queue = with Flash = edit chip { Queue.open() }
+  Parlour { chip, queue }
+}
+
+fn Parlour.append(edit self, bytes: [u8]) -> Int {
+  with Flash = edit @chip { @queue.append(bytes) }
+}
+
+fn Parlour.send(edit self) -> Batch {
+  with Flash = edit @chip {
+    @sender.next_batch(edit @queue) else panic("nothing to send")
+  }
+}
+
+fn Parlour.hear(edit self, ack: Ack) {
+  with Flash = edit @chip { @sender.hear(edit @queue, ack) }
+}
+
+fn Parlour.deliver(edit self, edit receiver: Receiver) {
+  if receiver.receive(@send()) is some(ack) { @hear(ack) }
+}
+
+fn Parlour.owed(edit self) -> List<Int> {
+  with Flash = edit @chip {
+    @queue.read_batch(100, 1000).reports.map(report => report.id)
+  }
+}
+
+test "a report that reuses a kept id stays owed" {
+  var parlour = Parlour(), receiver = Receiver {}
+  expect parlour.append("Daisy") == 21
+  saved = copy parlour.chip
+  expect parlour.append("Bella") == 31
+  parlour.deliver(edit receiver)
+
+  parlour = Parlour(saved)
+  expect parlour.append("Molly") == 31
+  parlour.deliver(edit receiver)
+  expect receiver.kept == [report_of(21, "Daisy"), report_of(31, "Bella")]
+  expect parlour.owed() == [21, 31]
+}
+
+test "a report whose id the receiver has passed stays owed" {
+  var parlour = Parlour(), receiver = Receiver {}
+  expect parlour.append("Daisy") == 21
+  parlour.deliver(edit receiver)
+  saved = copy parlour.chip
+  expect parlour.append([u8(7); 38]) == 85
+  parlour.deliver(edit receiver)
+
+  parlour = Parlour(saved)
+  expect parlour.append("Molly") == 31
+  parlour.deliver(edit receiver)
+  expect receiver.kept.map(report => report.id) == [21, 85]
+  expect parlour.owed() == [31]
+}
+
+test "true repeats from an older image are acknowledged, and kept once" {
+  var parlour = Parlour(), receiver = Receiver {}
+  expect parlour.append("Daisy") == 21
+  saved = copy parlour.chip
+  parlour.deliver(edit receiver)
+
+  parlour = Parlour(saved)
+  expect parlour.append("Bella") == 31
+  batch = parlour.send()
+  for _ in 0..2 {
+    ack = receiver.receive(batch) else panic("no acknowledgment")
+    expect ack == Ack { first: 21, last: 31 }
+    parlour.hear(ack)
+  }
+
+  expect receiver.kept == [report_of(21, "Daisy"), report_of(31, "Bella")]
+  expect parlour.owed() == []
+}
