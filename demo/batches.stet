@@ -38,6 +38,13 @@ type Receiver { kept: List<Report> = [] }
 fn Receiver.last_id(self) -> Int { @kept.last()?.id else -1 }
 
 fn Receiver.receive(edit self, batch: Batch) -> Ack? {
+  // It never acknowledges a report unless it has kept that id with those bytes.
+  claim if succeeds and result is some(ack) {
+    ack.first == batch.reports.first()?.id
+      and ack.last == batch.reports.last()?.id
+      and every report in batch.reports { @kept.has(report) }
+  }
+
   // An earlier batch is missing, so this one mustn't be kept or acknowledged.
   if batch.follows is some(id) and id > @last_id() { return none }
   for report in batch.reports {

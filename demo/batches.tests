@@ -112,11 +112,11 @@ fn Parlour.append(edit self, bytes: [u8]) -> Int {
   with Flash = edit @chip { @queue.append(bytes) }
 }
 
-fn Parlour.send(edit self) -> Batch {
-  with Flash = edit @chip {
-    @sender.next_batch(edit @queue) else panic("nothing to send")
-  }
+fn Parlour.next_batch(edit self) -> Batch? {
+  with Flash = edit @chip { @sender.next_batch(edit @queue) }
 }
+
+fn Parlour.send(edit self) -> Batch { @next_batch() else panic("nothing to send") }
 
 fn Parlour.hear(edit self, ack: Ack) {
   with Flash = edit @chip { @sender.hear(edit @queue, ack) }
@@ -126,11 +126,11 @@ fn Parlour.deliver(edit self, edit receiver: Receiver) {
   if receiver.receive(@send()) is some(ack) { @hear(ack) }
 }
 
-fn Parlour.owed(edit self) -> List<Int> {
-  with Flash = edit @chip {
-    @queue.read_batch(100, 1000).reports.map(report => report.id)
-  }
+fn Parlour.owed_reports(edit self) -> List<Report> {
+  with Flash = edit @chip { @queue.read_batch(100, 1000).reports }
 }
+
+fn Parlour.owed(edit self) -> List<Int> { @owed_reports().map(report => report.id) }
 
 test "a report that reuses a kept id stays owed" {
   var parlour = Parlour(), receiver = Receiver {}
@@ -178,4 +178,33 @@ test "true repeats from an older image are acknowledged, and kept once" {
 
   expect receiver.kept == [report_of(21, "Daisy"), report_of(31, "Bella")]
   expect parlour.owed() == []
+}
+
+test "no report stops being owed before it's kept, whichever image the parlour starts from" (
+  seed: u32,
+) {
+  var rng = random.new(seed), parlour = Parlour(), receiver = Receiver {}
+  var saved: List<Chip> = [parlour.chip]
+  for _ in 0..200 {
+    match rng.below(20) {
+      0 => saved.push(parlour.chip)
+      1 => parlour = Parlour(saved[rng.below(saved.size)])
+      2..=9 => {
+        // Reports are much alike, so that a reused id often has the same bytes.
+        _ = parlour.append(List.filled(5 * rng.below(3), u8(rng.below(2)))) catch Refusal.full {}
+      }
+      else => {
+        owed = parlour.owed_reports()
+        batch = parlour.next_batch() else {
+          parlour.sender.start_again()
+          continue
+        }
+
+        ack = receiver.receive(batch) else continue
+        expect batch.reports.all(report => receiver.kept.has(report))
+        if rng.chance(0.7) { parlour.hear(ack) }
+        expect owed.all(report => receiver.kept.has(report) or parlour.owed().has(report.id))
+      }
+    }
+  }
 }
