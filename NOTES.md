@@ -10,12 +10,13 @@ None.
 4. A report may be offered twice, but once I've marked it delivered it never comes back.
 5. The chip isn't worn out for nothing: a sector is erased only when its space is needed, or when it's the next one and I call `erase_ahead`. Either way that's once for each trip around the ring, also across restarts, unless a cut spoils the erase.
 6. The simulated chip behaves like flash: programming only clears bits, and only erasing a whole sector sets them.
-7. A report keeps its id, and each later report gets a larger one, so I can spot a repeat.
+7. A report keeps its id, and each later report gets a larger one, unless I erase the chip or start from an older image.
 8. An acknowledgment never marks a report outside its batch, or leaves an earlier one owed, wherever the power is cut.
 9. Reading batch after batch gives exactly the reports that taking them singly would, intact and in order.
 10. With the sender and receiver that README.md shows, every accepted report is kept once and in order, however batches and acknowledgments are lost, repeated or reordered, and wherever the parlour's power is cut, provided that the link comes back.
 11. An append that comes straight after `erase_ahead` has returned never erases.
 12. Without power cuts, however often I call `erase_ahead`, the chip has had at most one more erase in all than if I'd never called it.
+13. The receiver never acknowledges a report unless it has kept that id with those bytes.
 
 ## Other rules
 - The chip doesn't lose bits by itself. A power cut changes any subset of the bits that the program or the erase would have changed, and no others. Each bit then reads the same every time.
@@ -28,6 +29,7 @@ None.
 - An id is *owed* if it's an owed report's, and *old* if `mark_delivered` lets it by as a repeat: it's at least 0, and less than the oldest owed report's or, with nothing owed, the next free place's. The batch calls refuse any other, and write nothing.
 - A batch is the longest run of owed reports that keeps both limits, from the oldest or from just after an owed id, which it then follows. If the first report alone is over the byte limit, reading fails with its id and size. Limits far beyond what's owed cost nothing extra.
 - An acknowledgment marks each owed report from its first id to its last, oldest first, and erases nothing. It's refused for the first of these that applies: its ids are reversed, one is neither owed nor old, or an earlier report is owed. So only an acknowledgment that's otherwise good asks for sending again.
+- The receiver's `IdsReused` names the batch's first such report. A batch whose own ids don't grow, which no queue gives, fails the same way.
 - Finding an id reads no sector but its own.
 - Damage that either batch call meets fails it with `:damaged_at`, and the queue then has to be opened again. So it does after a cut in an acknowledgment, but not after one in reading a batch, just as with `oldest`.
 - `erase_ahead` returns false and writes nothing if the next sector still holds an owed report (rule 3), or if the ring has had its last trip, so that no report could use that sector (rule 5). Neither is a failure.

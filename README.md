@@ -49,7 +49,8 @@ That's demo/basic.stet. It prints that the power failed, and sends Daisy's and C
 | `chip.erase_counts` | How often each sector has been erased. |
 
 - **After a `PowerCut`, open the queue again.** A report that was being appended is then either there whole or not there, so appending it again may queue it twice, under two ids.
-- **Ids only grow,** and last across restarts, so a receiver spots a repeat by remembering the last id that it got. They start again if you erase the whole chip, so the receiver then has to forget that id.
+- **Ids only grow,** and last across restarts. They start again if you erase the whole chip, so the receiver then has to forget its last id.
+- **Starting from an older image reuses ids,** since the queue gives out again those that came after the image was saved. So a report is only a repeat if the receiver has kept that id with those bytes. A new report with the same id and the same bytes still passes for a repeat, so put something in each that sets it apart, such as the time.
 - **Erase a chip of zeros before its first use,** by `Flash.erase` of each sector. `Queue.open` fails with `:damaged_at` on any old data that a torn erase could turn into a sector's header. If the chip already has a queue, erase just the sectors that hold only zeros.
 - **Keep one open queue for each chip,** and open it with the right geometry. Nothing checks the first, and two queues would write over each other's reports. The queue reaches the chip through the `Flash` port in flash.stet, which a driver of your own can provide.
 - **Damage that the scan finds stops the chip from opening,** and no call salvages the rest. Other data that's safe to erase opens as an empty queue, and is overwritten.
@@ -105,17 +106,41 @@ fn Sender.hear(edit self, edit queue: Queue, ack: Ack) {
 // Call this on a timer too, whenever no report has been delivered for a while.
 fn Sender.start_again(edit self) { @in_flight.clear() }
 
+// This report isn't new, and isn't a repeat. The parlour's chip was erased or put back.
+data IdsReused { id: Int }
+
 // A real one has to save what it keeps before it answers.
 type Receiver { kept: List<Report> = [] }
 
 fn Receiver.last_id(self) -> Int { @kept.last()?.id else -1 }
 
-fn Receiver.receive(edit self, batch: Batch) -> Ack? {
+fn Receiver.has_kept(self, report: Report) -> Bool {
+  @kept.get(@kept.partition_point(kept => kept.id < report.id)) == report
+}
+
+fn Receiver.receive(edit self, batch: Batch) -> Ack? fails IdsReused {
+  // It never acknowledges a report unless it has kept that id with those bytes.
+  claim if succeeds and result is some(ack) {
+    ack.first == batch.reports.first()?.id
+      and ack.last == batch.reports.last()?.id
+      and every report in batch.reports { @kept.has(report) }
+  }
+
+  claim if fails { @kept == old @kept }
+
+  var last = @last_id(), fresh = List<Report>()
+  for report in batch.reports {
+    if report.id > last {
+      fresh.push(report)
+      last = report.id
+    } else if not @has_kept(report) {
+      fail IdsReused { id: report.id }
+    }
+  }
+
   // An earlier batch is missing, so this one mustn't be kept or acknowledged.
   if batch.follows is some(id) and id > @last_id() { return none }
-  for report in batch.reports {
-    if report.id > @last_id() { @kept.push(report) }
-  }
+  @kept.append(fresh)
 
   // A repeat is acknowledged too, since the first answer may have been lost.
   Ack { first: try batch.reports.first()?.id, last: try batch.reports.last()?.id }
@@ -144,6 +169,8 @@ fn main() {
 }
 ```
 That's demo/batches.stet. It prints the seven reports, once each and in order, although the second packet is lost. After a `PowerCut`, open the queue again and make a new `Sender`. Acknowledgments that were on their way are still good.
+
+If a batch has a report that isn't a repeat, and whose id is no larger than the last one kept, `receive` fails with `IdsReused`. It keeps none of that batch and acknowledges nothing, so the reports stay owed until a new receiver takes them. A batch that only came early gives none.
 
 ## How it works
 A record takes five bytes more than its report. Its size is written first, then the report, and then a status bit is cleared to mark it valid. Another is cleared when it's delivered. Sizes and sector headers are stored beside their complements, so a torn one is always noticed. layout.stet has the details.
@@ -183,6 +210,8 @@ These hold with any driver. Here the oldest report is the one that the open queu
 - Once a cut has interrupted `append`, `erase_ahead`, `mark_delivered` or `acknowledge`, or a batch call has reported damage, that queue refuses to append, erase, offer or mark anything.
 - No index, conversion or arithmetic in the package goes out of range, apart from the counters named below.
 
+**The receiver above only acknowledges a batch once it has kept each of its reports,** with that id and those bytes. A batch that it fails on leaves it unchanged.
+
 The chip's program only clears bits that it was asked to, and its erase only sets bits of one sector, even when the power fails. One that finishes does all of its work.
 
 ### Where the proofs stop
@@ -196,6 +225,7 @@ The chip's program only clears bits that it was asked to, and its erase only set
 ## What's only tested
 - That the chip fails only when an outage has been staged (chip.tests), and that the queue never panics or gives it an address that's off the chip (runs.tests, and tests/outages.tests, which cuts the power at every operation).
 - That the sender and receiver above keep every accepted report once and in order, through lost, repeated and reordered packets and power cuts (demo/batches.tests).
+- That the receiver fails with `IdsReused` just when the Batches section says, and that no report stops being owed before it's kept, whichever image the parlour starts from (demo/batches.tests).
 - That batches mixed with single calls agree with a plain list through cuts, and that a cut acknowledgment leaves only its earliest reports marked on the chip, with none skipped (tests/outages.tests, tests/batches.tests).
 - That finding an id reads only its own sector, that large limits cost no more reads, and which address a batch call gives for damage (tests/batches.tests).
 - That a chip of random bytes opens.

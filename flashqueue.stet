@@ -17,8 +17,8 @@ pub type PowerCut = flash.PowerCut
 pub type Unreadable = ring.Unreadable
 
 // Ids grow from one report to the next, with gaps. A report keeps its id across restarts and no
-// other gets it, so a receiver can tell a repeat by an id that's no larger than the last one it
-// saw.
+// other gets it, unless the chip is erased or put back to an older image. So a receiver should only
+// take a report for a repeat if it has kept that id with those bytes.
 pub data Report { id: Int, bytes: List<u8> }
 
 // A run of owed reports, in order. If it was read after an id that's owed, it follows that id, and

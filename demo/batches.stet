@@ -32,12 +32,19 @@ fn Sender.hear(edit self, edit queue: Queue, ack: Ack) {
 // Call this on a timer too, whenever no report has been delivered for a while.
 fn Sender.start_again(edit self) { @in_flight.clear() }
 
+// This report isn't new, and isn't a repeat. The parlour's chip was erased or put back.
+data IdsReused { id: Int }
+
 // A real one has to save what it keeps before it answers.
 type Receiver { kept: List<Report> = [] }
 
 fn Receiver.last_id(self) -> Int { @kept.last()?.id else -1 }
 
-fn Receiver.receive(edit self, batch: Batch) -> Ack? {
+fn Receiver.has_kept(self, report: Report) -> Bool {
+  @kept.get(@kept.partition_point(kept => kept.id < report.id)) == report
+}
+
+fn Receiver.receive(edit self, batch: Batch) -> Ack? fails IdsReused {
   // It never acknowledges a report unless it has kept that id with those bytes.
   claim if succeeds and result is some(ack) {
     ack.first == batch.reports.first()?.id
@@ -45,11 +52,21 @@ fn Receiver.receive(edit self, batch: Batch) -> Ack? {
       and every report in batch.reports { @kept.has(report) }
   }
 
+  claim if fails { @kept == old @kept }
+
+  var last = @last_id(), fresh = List<Report>()
+  for report in batch.reports {
+    if report.id > last {
+      fresh.push(report)
+      last = report.id
+    } else if not @has_kept(report) {
+      fail IdsReused { id: report.id }
+    }
+  }
+
   // An earlier batch is missing, so this one mustn't be kept or acknowledged.
   if batch.follows is some(id) and id > @last_id() { return none }
-  for report in batch.reports {
-    if report.id > @last_id() { @kept.push(report) }
-  }
+  @kept.append(fresh)
 
   // A repeat is acknowledged too, since the first answer may have been lost.
   Ack { first: try batch.reports.first()?.id, last: try batch.reports.last()?.id }

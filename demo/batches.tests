@@ -141,9 +141,15 @@ test "a report that reuses a kept id stays owed" {
 
   parlour = Parlour(saved)
   expect parlour.append("Molly") == 31
-  parlour.deliver(edit receiver)
+  expect parlour.deliver(edit receiver) fails IdsReused { id: 31 }
   expect receiver.kept == [report_of(21, "Daisy"), report_of(31, "Bella")]
   expect parlour.owed() == [21, 31]
+
+  parlour.sender.start_again()
+  receiver = Receiver {}
+  parlour.deliver(edit receiver)
+  expect receiver.kept == [report_of(21, "Daisy"), report_of(31, "Molly")]
+  expect parlour.owed() == []
 }
 
 test "a report whose id the receiver has passed stays owed" {
@@ -156,7 +162,7 @@ test "a report whose id the receiver has passed stays owed" {
 
   parlour = Parlour(saved)
   expect parlour.append("Molly") == 31
-  parlour.deliver(edit receiver)
+  expect parlour.deliver(edit receiver) fails IdsReused { id: 31 }
   expect receiver.kept.map(report => report.id) == [21, 85]
   expect parlour.owed() == [31]
 }
@@ -180,6 +186,35 @@ test "true repeats from an older image are acknowledged, and kept once" {
   expect parlour.owed() == []
 }
 
+test "a batch with a reused id is refused whole, and one that's early is only ignored" {
+  kept = [report_of(21, "Daisy"), report_of(31, "Bella")]
+  var receiver = Receiver { kept: copy kept }
+  expect receiver.receive(Batch { reports: [report_of(51, "Clover")], follows: 41 }) is none
+
+  (reports, reused): (List<Report>, Int) = each(
+    ([report_of(31, "Molly"), report_of(41, "Clover")], 31),
+    ([report_of(21, "Molly"), report_of(31, "Bella")], 21),
+    ([report_of(26, "Bella")], 26),
+    // No queue gives these two.
+    ([report_of(41, "Molly"), report_of(41, "Clover")], 41),
+    ([report_of(51, "Molly"), report_of(41, "Clover")], 41),
+  )
+
+  expect receiver.receive(Batch { reports, follows: none }) fails IdsReused { id } and id == reused
+  expect receiver.kept == kept
+}
+
+test "a new report with a kept one's id and bytes passes for a repeat" {
+  var parlour = Parlour(), receiver = Receiver {}
+  saved = copy parlour.chip
+  for _ in 0..2 {
+    parlour = Parlour(saved)
+    expect parlour.append("Daisy") == 21
+    parlour.deliver(edit receiver)
+    expect receiver.kept == [report_of(21, "Daisy")] and parlour.owed() == []
+  }
+}
+
 test "no report stops being owed before it's kept, whichever image the parlour starts from" (
   seed: u32,
 ) {
@@ -200,7 +235,18 @@ test "no report stops being owed before it's kept, whichever image the parlour s
           continue
         }
 
-        ack = receiver.receive(batch) else continue
+        was = copy receiver
+        is_reused =
+          batch.reports.any(report => report.id <= was.last_id() and not was.kept.has(report))
+        answer = receiver.receive(batch) catch IdsReused { .. } {
+          expect is_reused and receiver.kept == was.kept
+          receiver = Receiver {}
+          parlour.sender = Sender {}
+          continue
+        }
+
+        expect not is_reused
+        ack = answer else continue
         expect batch.reports.all(report => receiver.kept.has(report))
         if rng.chance(0.7) { parlour.hear(ack) }
         expect owed.all(report => receiver.kept.has(report) or parlour.owed().has(report.id))

@@ -22,9 +22,9 @@ type Farm {
   rng: random.Rng,
   milkings: Int = 0,
   is_uplink_up: Bool = true,
-  // The office's side: what it should get next, and the last id that it got.
+  // The office's side: what it should get next, and the last report that it got.
   expected: Deque<Milking> = Deque(),
-  last_id: Int = -1,
+  last: Report? = none,
   tally: Tally = Tally {},
 }
 
@@ -61,7 +61,7 @@ fn Farm.send(edit self, edit queue: Queue) {
 }
 
 fn Farm.receive(edit self, report: Report) {
-  if report.id == @last_id {
+  if report == @last {
     @tally.repeats += 1
     return
   }
@@ -74,7 +74,7 @@ fn Farm.receive(edit self, report: Report) {
     }
   }
 
-  @last_id = report.id
+  @last = report
   @tally.received += 1
 }
 
