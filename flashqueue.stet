@@ -103,6 +103,22 @@ pub unique type Queue {
   where if tail is some(oldest) { head is some(next) and oldest.place.turn <= next.turn },
     if tail is some(oldest) { oldest.end().offset <= shape.sector_size },
     (tail is none) == (owed == 0)
+  // A driver is only given addresses that are on the chip. This leaves out `open` and `oldest`,
+  // which don't edit a queue, so they have claims of their own.
+  claim every pub method {
+    before Flash.read(address, into) { is_on_chip(old @shape, address, into.size) }
+  }
+  claim every pub method {
+    before Flash.program(address, bytes) { is_on_chip(old @shape, address, bytes.size) }
+  }
+  claim every pub method {
+    before Flash.erase(sector) { sector < old @shape.sector_count }
+  }
+
+// Whether an address is that of a byte on the chip, and this many bytes from it are there too.
+spec fn is_on_chip(shape: Geometry, address: Int, size: Int) -> Bool {
+  0 <= address < shape.size() and address + size <= shape.size()
+}
 
 // Whether a sector is among those from the oldest owed report to the newest record.
 spec fn Queue.is_using(self, sector: Int) -> Bool {
@@ -164,6 +180,9 @@ pub fn Queue.open() -> Queue fails PowerCut | Unreadable uses Flash {
   claim never uses Flash.erase
   claim terminates
   claim (fails PowerCut(_)) == chip_lost_power()
+  claim before Flash.read(address, into) {
+    last Flash.geometry returned shape and is_on_chip(shape, address, into.size)
+  }
 
   Queue.scan(Flash.geometry())
 }
@@ -350,6 +369,7 @@ pub fn Queue.oldest(self) -> Report? fails PowerCut | MustReopen uses Flash {
   claim never uses Flash.erase
   claim (fails PowerCut(_)) == chip_lost_power()
   claim if @is_interrupted { fails MustReopen(_) }
+  claim before Flash.read(address, into) { is_on_chip(@shape, address, into.size) }
 
   if @is_interrupted { fail MustReopen {} }
   tail = try @tail
