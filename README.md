@@ -201,6 +201,7 @@ These hold for one batch call, if the queue agrees with an undamaged chip and th
 
 These hold with any driver. Here the oldest report is the one that the open queue remembers as oldest:
 - **An acknowledgment only ever marks the oldest report, and only if that one is in its batch,** wherever it's cut. It erases nothing, and a refused one writes nothing.
+- **Every address that a driver is given is that of a byte on the chip.** No read or program runs past the chip's end, and no erase is of a sector that isn't there.
 - A report is refused only if it's too large for a sector, if it needs the oldest report's sector, or after 2^32 laps. A refusal writes nothing.
 - A record's size is written before its report, and it's marked valid only after the whole report is written. `append` erases at most one sector, and `mark_delivered` none.
 - `erase_ahead` erases only the next sector, at most once, and never if the oldest report or a later one is in it. All that it programs is the bit that releases that sector. It returns true only if it erased, and false only if it wrote nothing.
@@ -223,7 +224,7 @@ The chip's program only clears bits that it was asked to, and its erase only set
 - An image that's opened with the wrong geometry looks empty if none of its headers is at the start of a sector, as can happen from sector 0's erase until it's started again. That takes a cut, or a call of `erase_ahead`.
 
 ## What's only tested
-- That the chip fails only when an outage has been staged (chip.tests), and that the queue never panics or gives it an address that's off the chip (runs.tests, and tests/outages.tests, which cuts the power at every operation).
+- That the chip fails only when an outage has been staged (chip.tests), and that the queue never panics (runs.tests, and tests/outages.tests, which cuts the power at every operation).
 - That the sender and receiver above keep every accepted report once and in order, through lost, repeated and reordered packets and power cuts (demo/batches.tests).
 - That the receiver fails with `IdsReused` just when the Batches section says, and that no report stops being owed before it's kept, whichever image the parlour starts from (demo/batches.tests).
 - That batches mixed with single calls agree with a plain list through cuts, and that a cut acknowledgment leaves only its earliest reports marked on the chip, with none skipped (tests/outages.tests, tests/batches.tests).
@@ -236,4 +237,4 @@ The chip's program only clears bits that it was asked to, and its erase only set
 - That it copes with half a million reports, with a chip of 1 GiB, with erasing ahead all around that chip, and with three million reports in batches (test/full_size.stet).
 
 ## What's checked at run time
-`stet add` tells of three calls of `panic`, three guards and a loop that may not end. The chip panics if it's given an address or a sector that's off the chip, for a read, a program or an erase. The guards are on counters that go up by one: a sector's erases, and the owed reports in `Queue.open` and in `append`. The loop is in `acknowledge`, whose claim proves that it ends.
+`stet add` tells of three calls of `panic`, three guards and a loop that may not end. The chip panics if a read, a program or an erase goes past its end. The guards are on counters that go up by one: a sector's erases, and the owed reports in `Queue.open` and in `append`. The loop is in `acknowledge`, whose claim proves that it ends.

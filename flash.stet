@@ -25,6 +25,8 @@ PowerCut is Shown {
   fn text(self) -> Text { "the flash chip has lost power" }
 }
 
+// The queue only gives a driver the address of a byte that's on the chip, and never runs past its
+// end.
 pub port Flash {
   geometry() readonly -> Geometry
 

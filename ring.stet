@@ -94,13 +94,18 @@ pub fn read_report(shape: Geometry, record: Record) -> List<u8> {
     }
   }
 
+  // An empty report has no bytes to read, and its address may be just past the chip's end.
   var report = List.filled(record.size, u8(0))
-  read_bytes(record.place.address(shape) + record_header_size, edit report)
+  if record.size > 0 {
+    read_bytes(record.place.address(shape) + record_header_size, edit report)
+  }
+
   report
 }
 
-// These have to stay three programs, in this order. The size lets a scan step over whatever a cut
-// leaves of the report, and the status says that all of it is there.
+// These have to stay separate programs, in this order. The size lets a scan step over whatever a
+// cut leaves of the report, and the status says that all of it is there. An empty report gets no
+// program of its own, since its address may be just past the chip's end.
 pub fn write_record(address: Address, report: [u8]) {
   require report.size <= u16.max_value()
 
@@ -111,13 +116,15 @@ pub fn write_record(address: Address, report: [u8]) {
   claim before Flash.program(at, bytes) {
     (at == address and bytes == header)
       or (at == report_at and bytes == report and Flash.program(address, header) returned _)
-      or (at == status_at and Flash.program(report_at, report) returned _)
+      or (at == status_at
+        and Flash.program(address, header) returned _
+        and (report.is_empty() or Flash.program(report_at, report) returned _))
   }
 
   claim if succeeds { Flash.program(status_at, [layout.valid_status]) returned _ }
 
   Flash.program(address, layout.record_header(u16(report.size)))
-  Flash.program(address + record_header_size, report)
+  if not report.is_empty() { Flash.program(address + record_header_size, report) }
   Flash.program(address + record_status_at, [layout.valid_status])
 }
 

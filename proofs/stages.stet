@@ -174,6 +174,7 @@ pub proof fn writing_the_size(
   require bytes == layout.record_header(plan.size)
 
   claim if is_whole { plan.is_at(now, :sized) } else { plan.is_cut(now) }
+  claim if is_whole and plan.size == 0 { plan.is_at(now, :filled) }
 
   programming(plan, was, now, sector_header_size, bytes, is_whole)
 }
