@@ -1,0 +1,78 @@
+// Opens images with geometries other than the one that they were written with.
+
+import flashqueue { Chip, Geometry, PowerCut, Queue, Tear }
+import flashqueue/flash { Flash }
+
+const small = Geometry { sector_size: 64, sector_count: 3 }
+
+// Every other geometry of the same total size.
+fn others(shape: Geometry) -> List<Geometry> {
+  List
+    .filled_by(shape.size() / 32 - 1, n => n + 2)
+    .filter(count => count != shape.sector_count and shape.size() % count == 0)
+    .map(count => Geometry { sector_size: shape.size() / count, sector_count: count })
+}
+
+expect others(small).map(other => other.sector_size) == [96, 48, 32]
+
+fn chip_of(shape: Geometry, image: [u8]) -> Chip {
+  Chip.from_image(shape, copy image) else panic("wrong size")
+}
+
+fn owed_as(shape: Geometry, image: [u8]) -> List<Int> {
+  with Flash = chip_of(shape, image) {
+    var queue = Queue.open()
+    queue.read_batch(1000, 10_000).reports.map(report => report.id)
+  }
+}
+
+fn expect_others_refused(chip: Chip) {
+  for other in others(chip.shape) {
+    with Flash = chip_of(other, chip.image) {
+      expect Queue.open() fails :other_geometry
+      expect Flash.image == chip.image
+    }
+  }
+}
+
+// Sector 0 has only delivered reports. Sector 1 owes 85 and 110, and sector 2 owes 149.
+fn first_sector_delivered(byte: u8) -> Queue {
+  var queue = Queue.open()
+  ids = [10, 10, 20, 0, 10].map(size => queue.append(List.filled(size, byte)))
+  expect ids == [21, 36, 85, 110, 149] and queue.acknowledge(21, 36) == 2
+  queue
+}
+
+test "other geometries are refused after sector 0 is erased ahead" {
+  var chip = Chip.new(small)
+  with Flash = edit chip {
+    // Where another geometry starts a sector, a report of zeros looks like a damaged header.
+    var queue = first_sector_delivered(each(0x5a, 0xff, 0x00))
+    expect queue.erase_ahead()
+  }
+
+  expect_others_refused(chip)
+  expect owed_as(small, chip.image) == [85, 110, 149]
+}
+
+test "other geometries are refused wherever the append that reuses sector 0 is cut" {
+  // The append releases the sector, reads it, erases it and makes four programs.
+  operations = each(0..=7)
+  tear = each(Tear.nothing, :everything, :first_bytes(3), :scattered(1))
+  var chip = Chip.new(small)
+  with Flash = edit chip {
+    var queue = first_sector_delivered(each(0x5a, 0x00))
+    Flash.power_on_for(operations, tear)
+    id: Int? = queue.append([u8(7); 38]) catch PowerCut {} { none }
+    expect id == if operations == 7 { 213 } else { none }
+  }
+
+  expect_others_refused(chip)
+  is_valid = chip.image[25] == 0xfe
+  expect owed_as(small, chip.image) == [85, 110, 149, 213][..if is_valid { 4 } else { 3 }]
+}
+
+test "a chip with no queue opens as an empty one with any geometry" {
+  image = List.filled(192, each(u8(0xff), 0x55))
+  for shape in others(small) + [small] { expect owed_as(shape, image) == [] }
+}
