@@ -50,6 +50,22 @@ pub fn open(edit chip: Chip) -> Queue {
   calls.open(edit chip)
 }
 
+// The chip's image was written with `own`, and is opened with the chip's geometry.
+pub fn open_written_with(edit chip: Chip, own: Geometry) -> Queue {
+  spec holds_queue =
+    contents.is_sound(own, old chip.image) and contents.newest(own, old chip.image) >= 0
+
+  // A queue only opens with another geometry if its bytes imitate a header of that geometry, where
+  // one of that geometry's sectors starts.
+  claim if succeeds and holds_queue and own != chip.shape {
+    any sector in 0..chip.shape.sector_count {
+      contents.lap_of(chip.shape, contents.sector_of(chip.shape, chip.image, sector)) >= 0
+    }
+  }
+
+  open(edit chip)
+}
+
 pub fn oldest(edit chip: Chip, queue: Queue) -> Report? {
   spec is_open = calls.is_open(old chip, queue)
 

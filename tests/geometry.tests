@@ -1,6 +1,7 @@
 // Opens images with geometries other than the one that they were written with.
 
-import flashqueue { Chip, Geometry, PowerCut, Queue, Tear }
+import flashqueue { Chip, Geometry, PowerCut, Queue, Refusal, Tear }
+import random
 import flashqueue/flash { Flash }
 
 const small = Geometry { sector_size: 64, sector_count: 3 }
@@ -75,4 +76,38 @@ test "other geometries are refused wherever the append that reuses sector 0 is c
 test "a chip with no queue opens as an empty one with any geometry" {
   image = List.filled(192, each(u8(0xff), 0x55))
   for shape in others(small) + [small] { expect owed_as(shape, image) == [] }
+}
+
+fn random_step(edit rng: random.Rng, edit queue: Queue) {
+  match rng.below(5) {
+    0 => _ = queue.erase_ahead()
+    1 | 2 => if queue.oldest() is some(report) { queue.mark_delivered(report.id) }
+    else => {
+      size = rng.between(0, queue.max_report_size())
+      report = if rng.chance(0.5) { List.filled(size, u8(0)) } else { rng.bytes(size) }
+      _ = queue.append(report) catch Refusal.full {}
+    }
+  }
+}
+
+test "whatever the calls and the cuts, a queue only opens with its own geometry" (seed: u32) {
+  var rng = random.new(seed)
+  shape = Geometry { sector_size: 12 * rng.between(3, 10), sector_count: rng.between(2, 6) }
+  var chip =
+    chip_of(shape, List.filled(shape.size(), if rng.chance(0.5) { u8(0xff) } else { 0x55 }))
+  var queue = with Flash = edit chip { Queue.open() }
+  with Flash = edit chip { _ = queue.append("Daisy") }
+
+  for n in 0..300 {
+    tear: Tear = if rng.chance(0.5) { :scattered(n) } else { :first_bytes(rng.below(40)) }
+    chip.power_on_for(rng.below(20), tear)
+    with Flash = edit chip { random_step(edit rng, edit queue) } catch PowerCut {} {
+      chip.power_on()
+      queue = with Flash = edit chip { Queue.open() }
+    }
+
+    expect_others_refused(chip)
+  }
+
+  expect chip.erase_counts[0] > 1
 }
