@@ -18,14 +18,15 @@ None.
 12. Without power cuts, however often I call `erase_ahead`, the chip has had at most one more erase in all than if I'd never called it.
 13. The receiver never acknowledges a report unless it has kept that id with those bytes.
 14. Every address that a driver is given is that of a byte on the chip.
+15. A chip that holds a queue never opens with another geometry of the same size, unless a report imitates a header.
 
 ## Other rules
 - The chip doesn't lose bits by itself. A power cut changes any subset of the bits that the program or the erase would have changed, and no others. Each bit then reads the same every time.
 - A report never spans two sectors. So a nearly full queue may refuse a large report and still accept a small one.
 - Space comes back a sector at a time, once all of that sector's reports are delivered. Until then, a half-written record takes up the space that it was given.
 - A report may be empty. Appending one takes two programs and not three, and `oldest` offers it without a read.
-- A chip on which the scan finds no sector header opens as an empty queue, unless setting bits could make a header at the start of some sector. Any other data on it is erased a sector at a time, by `append` or `erase_ahead`.
-- Opening fails with `:other_geometry` if it finds a header that was written for another sector size or count, and with `:damaged_at` if a sector's header has a 0 that no power cut could have left, if an older sector's header is missing, or if one of the queue's sectors holds anything but records and then erased bytes. Nothing is repaired or erased.
+- A chip on which the scan finds no sector header opens as an empty queue, unless setting bits could make a header at the start of some sector, or another geometry of the same size has a whole header of its own in its last sector. Looking for that takes one more read for each such geometry. Any other data on it is erased a sector at a time, by `append` or `erase_ahead`.
+- Opening fails with `:other_geometry` if it finds a header that was written for another sector size or count, and with `:damaged_at` if a sector's header has a 0 that no power cut could have left, if an older sector's header is missing, or if one of the queue's sectors holds anything but records and then erased bytes. Nothing is repaired or erased. If the first header that the scan meets is a damaged one, another geometry's queue is looked for before damage is reported.
 - `mark_delivered` fails with `:damaged_at` if, having marked its report, it meets damage on the way to the next, or finds that the reports end sooner or later than `owed` says. The queue then has to be opened again.
 - An id is *owed* if it's an owed report's, and *old* if `mark_delivered` lets it by as a repeat: it's at least 0, and less than the oldest owed report's or, with nothing owed, the next free place's. The batch calls refuse any other, and write nothing.
 - A batch is the longest run of owed reports that keeps both limits, from the oldest or from just after an owed id, which it then follows. If the first report alone is over the byte limit, reading fails with its id and size. Limits far beyond what's owed cost nothing extra.

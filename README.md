@@ -52,7 +52,8 @@ That's demo/basic.stet. It prints that the power failed, and sends Daisy's and C
 - **Ids only grow,** and last across restarts. They start again if you erase the whole chip, so the receiver then has to forget its last id.
 - **Starting from an older image reuses ids,** since the queue gives out again those that came after the image was saved. So a report is only a repeat if the receiver has kept that id with those bytes. A new report with the same id and the same bytes still passes for a repeat, so put something in each that sets it apart, such as the time.
 - **Erase a chip of zeros before its first use,** by `Flash.erase` of each sector. `Queue.open` fails with `:damaged_at` on any old data that a torn erase could turn into a sector's header. If the chip already has a queue, erase just the sectors that hold only zeros.
-- **Keep one open queue for each chip,** and open it with the right geometry. Nothing checks the first, and two queues would write over each other's reports. The queue reaches the chip through the `Flash` port in flash.stet, which a driver of your own can provide.
+- **Keep one open queue for each chip.** Nothing checks that, and two queues would write over each other's reports. The queue reaches the chip through the `Flash` port in flash.stet, which a driver of your own can provide.
+- **A queue only opens with its own geometry.** Any other of the same total size fails with `:other_geometry`, also while sector 0 is erased or torn. The one limit is a report whose bytes imitate a header of the other geometry, where that geometry starts a sector. The image may then open with that geometry too.
 - **Damage that the scan finds stops the chip from opening,** and no call salvages the rest. Other data that's safe to erase opens as an empty queue, and is overwritten.
 - **The chip mustn't lose bits by itself,** since there's no checksum. A cut may change any of the bits that its program or erase would have, and no others, and each bit has to read the same from then on.
 - A chip has 2 to 16,384 sectors, of 32 to 65,536 bytes each.
@@ -177,6 +178,8 @@ A record takes five bytes more than its report. Its size is written first, then 
 
 A sector is erased only when the ring comes around to it, and either a new report needs its space or `erase_ahead` is called. Before that, a bit in the newest sector's header marks it released, so that a half-finished erase can't bring delivered reports back. Nothing records that the erase was made: the queue reads the sector to see whether it needs one.
 
+A header names its geometry, and every geometry starts a sector at address 0. While that sector is erased or torn, the queue's last sector has a header. So a scan that finds no header of its own also reads the place where each other geometry's last sector starts.
+
 demo/parlour.stet passes 300,000 made-up reports through a 64 KiB chip, with some 200 power cuts, a failing uplink and lost acknowledgments. It takes about 40 ms, and erases once for every 88 reports:
 
     stet build demo/parlour.stet -o tmp/parlour && tmp/parlour
@@ -190,6 +193,7 @@ These hold for `Queue.open`, `append`, `oldest`, `mark_delivered` and `erase_ahe
 - `erase_ahead` loses, changes and brings back no report, and leaves the next free place where it was. Unless it's cut, it erases the next sector if an append could use that sector and would have to erase it first, and otherwise leaves the chip unchanged.
 - **An append that comes straight after `erase_ahead` has returned never erases,** even with a restart between them.
 - Unless a call is cut, the queue agrees with the chip on how many reports are owed, which is the oldest, and where the next one goes.
+- **A chip that holds a queue never opens with another geometry of the same size,** unless its bytes imitate a header of that geometry where one of that geometry's sectors starts.
 - An erased chip opens, and no cut makes a call report damage. Once a chip has opened, only a cut can stop you from opening it again, reading its oldest report, marking that one delivered or erasing ahead.
 
 proved.stet claims these of each call, in terms that contents.stet defines. runs.stet joins them up: in any run of appends, deliveries, erases ahead, cuts and restarts that begins with an empty queue, the queue's answers agree with a plain list. The lemmas are in proofs/.
@@ -221,7 +225,7 @@ The chip's program only clears bits that it was asked to, and its erase only set
 - The proof of an acknowledgment's count assumes that the call never reads back a status that it has marked. That's only tested (tests/batches.tests).
 - The claims are about calls that return or fail, so they don't rule out a panic.
 - A chip that opens is safe from then on, but may have lost something before. There's no checksum, so a bit that changed by itself can alter or lose a report unnoticed. In the newest sector's header, one can lose a whole sector's reports without a word, and their ids may be used again.
-- An image that's opened with the wrong geometry looks empty if none of its headers is at the start of a sector, as can happen from sector 0's erase until it's started again. That takes a cut, or a call of `erase_ahead`.
+- A chip *holds a queue* if a sector has been started, and it opens with its own geometry. One that its own geometry refuses as damaged may look empty to another, if neither its first sector nor its last has a header.
 
 ## What's only tested
 - That the chip fails only when an outage has been staged (chip.tests), and that the queue never panics (runs.tests, and tests/outages.tests, which cuts the power at every operation).
@@ -230,6 +234,7 @@ The chip's program only clears bits that it was asked to, and its erase only set
 - That batches mixed with single calls agree with a plain list through cuts, and that a cut acknowledgment leaves only its earliest reports marked on the chip, with none skipped (tests/outages.tests, tests/batches.tests).
 - That finding an id reads only its own sector, that large limits cost no more reads, and which address a batch call gives for damage (tests/batches.tests).
 - That a chip of random bytes opens.
+- That the wrong geometry's error is `:other_geometry`, that the queue's own headers and records imitate no other geometry's header, and that opening a queue with the right one reads nothing for the others (tests/geometry.tests).
 - Which error and address each kind of damage gives: a missing or stale header in an older sector, a stray 0 in a header or in free space, a bad or wiped size or status, or another geometry (flashqueue.tests).
 - That a sector is erased only to be reused, once for each lap (tests/capacity.tests), and that a cut doesn't repeat an erase that had finished.
 - That erasing ahead costs at most one more erase in all, and that every id and refusal is the one that a chip without the calls gives (tests/capacity.tests).

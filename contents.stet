@@ -236,6 +236,19 @@ pub spec fn has_safe_headers(shape: Geometry, image: [u8], count: Int) -> Bool {
   every index in 0..count { has_safe_header(shape, sector_of(shape, image, index)) }
 }
 
+// Whether another geometry of the same size has a header of its own in its last sector.
+pub spec fn is_other_queue(shape: Geometry, image: [u8], other: Geometry) -> Bool {
+  other != shape
+    and other.size() == shape.size()
+    and lap_of(other, sector_of(other, image, other.sector_count - 1)) >= 0
+}
+
+pub spec fn has_no_other_queue(shape: Geometry, image: [u8]) -> Bool {
+  opaque
+
+  every other: Geometry { not is_other_queue(shape, image, other) }
+}
+
 // What a chip needs in order to open. It's true of an erased one, and neither the queue nor a power
 // cut makes it false.
 pub spec fn is_sound(shape: Geometry, image: [u8]) -> Bool {
@@ -245,6 +258,29 @@ pub spec fn is_sound(shape: Geometry, image: [u8]) -> Bool {
     and has_headers(shape, image, first, last)
     and has_sound_records(shape, image, first, last)
     and has_safe_headers(shape, image, shape.sector_count)
+    and (last >= 0 or has_no_other_queue(shape, image))
+}
+
+// A queue has a header in its first sector or its last, and any other geometry finds that one.
+pub proof fn queue_shows(own: Geometry, shape: Geometry, image: [u8]) {
+  spec last = newest(own, image)
+
+  require is_sound(own, image), last >= 0, own != shape, image.size == shape.size()
+
+  claim not has_safe_header(shape, sector_of(shape, image, 0))
+    or not has_no_other_queue(shape, image)
+
+  // The newest sector's lap began in sector 0. If that one is gone, it's the next to be used.
+  lap_start = last - last % own.sector_count
+  if lap_start >= first_kept(own, image, last) {
+    turns_share_a_sector(own, image, lap_start)
+    prove lap_of(own, sector_of(own, image, 0)) >= 0
+    prove header_of(sector_of(own, image, 0)) == header_of(sector_of(shape, image, 0))
+    layout.header_names_its_geometry(own, shape, header_of(sector_of(own, image, 0)))
+  } else {
+    turns_share_a_sector(own, image, last)
+    prove is_other_queue(shape, image, own)
+  }
 }
 
 // Whether a report is the one that a sector holds at its offset, in a record that's marked valid.

@@ -5,12 +5,15 @@ pub module
 // Each byte of an erased sector reads as this.
 pub const erased_byte: u8 = 0xff
 
+internal const min_sector_size = 32
+internal const max_sector_count = 16_384
+
 // A sector has to hold its own header and a record, whose size is stored in 16 bits.
-pub type SectorSize = Int where 32 <= it <= 65_536
+pub type SectorSize = Int where min_sector_size <= it <= 65_536
 
 // The queue keeps its place in one sector while it erases another, so it needs two. The upper limit
 // makes a chip at most 1 GiB, which lets a report's id fit in an Int.
-pub type SectorCount = Int where 2 <= it <= 16_384
+pub type SectorCount = Int where 2 <= it <= max_sector_count
 
 pub data Geometry { sector_size: SectorSize, sector_count: SectorCount }
 

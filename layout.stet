@@ -113,6 +113,16 @@ pub proof fn sector_header_reads_back(shape: Geometry, lap: u32) {
   claim sector_state(shape, sector_header(shape, lap)) == :in_use(lap)
 }
 
+pub proof fn header_names_its_geometry(
+  own: Geometry,
+  other: Geometry,
+  header: [u8; sector_header_size],
+) {
+  require own != other, sector_state(own, header) is :in_use(_) | :next_released(_)
+
+  claim sector_state(other, header) is :other_geometry
+}
+
 // A torn record header is never taken for a report, for damage, or for a record of another size.
 pub proof fn torn_record_header_is_harmless(size: u16, found: [u8; record_header_size]) {
   require is_torn_from(found, record_header(size))

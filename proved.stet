@@ -63,6 +63,7 @@ pub fn open_written_with(edit chip: Chip, own: Geometry) -> Queue {
     }
   }
 
+  proof if holds_queue and own != chip.shape { contents.queue_shows(own, chip.shape, chip.image) }
   open(edit chip)
 }
 

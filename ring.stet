@@ -4,7 +4,7 @@
 import ./contents {
   Owed, free_at, free_from, has_sound_records, is_blank, owed_from, sector_of, state_at,
 }
-import ./flash { Flash, Geometry, PowerCut, erased_byte }
+import ./flash { Flash, Geometry, PowerCut, SectorCount, SectorSize, erased_byte }
 import ./layout { record_header_size, record_status_at, sector_header_size }
 
 // Sectors are used in order, and a turn counts those that were used before. So it names both a
@@ -345,7 +345,11 @@ pub fn find_span(shape: Geometry) -> Span? {
     (lap, sectors_kept) = match sector_state_of(shape, sector) {
       :unused => continue
       :other_geometry => fail Unreadable.other_geometry
-      :damaged => fail Unreadable.damaged_at(sector * shape.sector_size)
+      :damaged => {
+        // With the wrong geometry, this may only be the middle of a report.
+        if span is none { check_geometry(shape) }
+        fail Unreadable.damaged_at(sector * shape.sector_size)
+      }
       :in_use(lap) => (lap, Int(shape.sector_count))
       :next_released(lap) => (lap, shape.sector_count - 1)
     }
@@ -360,6 +364,45 @@ pub fn find_span(shape: Geometry) -> Span? {
   }
 
   span
+}
+
+// Fails if the chip has a queue of another geometry, whose sector 0 is erased or torn. All of that
+// queue's other sectors then have headers, so one read for each geometry will do. It's of the last
+// sector, which starts in the chip's second half. No torn erase of our own sector 0 can reach that,
+// and make a header of old data.
+pub fn check_geometry(shape: Geometry) {
+  claim every image: List<u8> {
+    if reads_show(shape, image) and not fails PowerCut(_) {
+      succeeds == contents.has_no_other_queue(shape, image)
+    }
+  }
+
+  most_sectors = min(shape.size() / flash.min_sector_size, flash.max_sector_count)
+  for count in 2..most_sectors + 1 {
+    invariant every image: List<u8> {
+      if reads_show(shape, image) {
+        every other: Geometry {
+          if other.sector_count < count { not contents.is_other_queue(shape, image, other) }
+        }
+      }
+    }
+
+    other = other_geometry(shape, count) else continue
+    if sector_state_of(other, count - 1) is :in_use(_) | :next_released(_) {
+      fail Unreadable.other_geometry
+    }
+  }
+}
+
+// Returns the geometry with this many sectors, if there's another of the same total size.
+fn other_geometry(shape: Geometry, count: SectorCount) -> Geometry? {
+  claim every other: Geometry {
+    (result == other)
+      == (other.sector_count == count and other != shape and other.size() == shape.size())
+  }
+
+  if count == shape.sector_count or shape.size() % count != 0 { return none }
+  Geometry { sector_size: try SectorSize.of(shape.size() / count), sector_count: count }
 }
 
 // Fails if a sector is missing from the span, since its reports would be lost without a word.

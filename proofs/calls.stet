@@ -21,6 +21,7 @@ pub fn open(edit chip: Chip) -> Queue {
     unfold Queue.open
     unfold Queue.scan
     unfold ring.find_span
+    unfold ring.check_geometry
     unfold ring.check_headers
     unfold ring.sector_state_of
     unfold ring.next_owed

@@ -376,6 +376,30 @@ proof fn half_started_header(shape: Geometry, was: [u8], now: [u8], lap: u32) {
   }
 }
 
+// Any geometry's last sector is beyond sector 0 of any other of the same size.
+proof fn last_sector_is_kept(shape: Geometry, was: [u8], now: [u8], other: Geometry) {
+  spec last = other.sector_count - 1
+
+  require changes_only(shape, was, now, 0), other.size() == shape.size()
+
+  claim sector_of(other, now, last) == sector_of(other, was, last)
+
+  prove 2 * shape.sector_size <= shape.size() and 2 * other.sector_size <= shape.size()
+  prove start_of(other, last) == shape.size() - other.sector_size
+}
+
+// Starting a queue in sector 0 can't make the chip look like another geometry's.
+proof fn no_other_queue_appears(shape: Geometry, was: [u8], now: [u8]) {
+  require changes_only(shape, was, now, 0), contents.has_no_other_queue(shape, was)
+
+  claim contents.has_no_other_queue(shape, now)
+
+  prove every other: Geometry { not contents.is_other_queue(shape, now, other) } by {
+    prove not contents.is_other_queue(shape, was, other)
+    if other.size() == shape.size() { last_sector_is_kept(shape, was, now, other) }
+  }
+}
+
 // Until its new header is whole, nothing that's done to the spare sector shows.
 pub proof fn half_started_turn(shape: Geometry, was: [u8], now: [u8], lap: u32) {
   spec last = newest(shape, was)
@@ -396,6 +420,7 @@ pub proof fn half_started_turn(shape: Geometry, was: [u8], now: [u8], lap: u32) 
 
   is_newest(shape, now, last)
   prove first_kept(shape, now, last) == first
+  if last < 0 { no_other_queue_appears(shape, was, now) }
 }
 
 // Erasing the spare sector doesn't show, even if it's torn. If it's whole, the sector is ready.
@@ -491,4 +516,6 @@ pub proof fn erased_chip(shape: Geometry, image: [u8]) {
   prove every index in 0..shape.sector_count {
     has_safe_header(shape, sector_of(shape, image, index)) and turn_in(shape, image, index) < 0
   }
+
+  prove every other: Geometry { not contents.is_other_queue(shape, image, other) }
 }

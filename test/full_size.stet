@@ -1,6 +1,6 @@
 // Runs the built package at the spec's size, and on the largest chip that it allows.
 
-import flashqueue { Chip, Geometry, Queue, Refusal, ReportLimit }
+import flashqueue { Chip, Geometry, Queue, Refusal, ReportLimit, Unreadable }
 import flashqueue/flash { Flash }
 import ../demo/parlour
 
@@ -95,10 +95,35 @@ fn largest_chip_erased_ahead() {
   check(chip.erase_counts.all(count => count == 1), "no append erases")
 }
 
+// One geometry has the largest sectors and the other the most. Each refuses a queue of the other's,
+// whose sector 0 has been erased.
+fn half_a_gigabyte_with_other_geometries() {
+  shapes =
+    [8192, 16_384].map(count => Geometry { sector_size: (1 << 29) / count, sector_count: count })
+  for i, shape in shapes {
+    var chip = Chip.new(shape)
+    with Flash = edit chip {
+      var queue = Queue.open()
+      report = List.filled(queue.max_report_size(), u8(0x5a))
+      first = queue.append(report)
+      for _ in 1..shape.sector_count { _ = queue.append(report) }
+      queue.mark_delivered(first)
+      check(queue.erase_ahead(), "sector 0 is erased")
+    }
+
+    with Flash = (Chip.from_image(shapes[1 - i], chip.image) else panic("wrong size")) {
+      _ = Queue.open() catch Unreadable.other_geometry { continue }
+    }
+
+    panic("a queue opened with another geometry")
+  }
+}
+
 fn main() {
   half_a_million_reports()
   largest_chip()
   largest_chip_erased_ahead()
+  half_a_gigabyte_with_other_geometries()
   whole_chip_in_batches(Geometry { sector_size: 65_536, sector_count: 16_384 }, 65_510, 100)
 
   // Reading through the backlog for each of these batches would take some 10^11 reads.

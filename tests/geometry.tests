@@ -78,6 +78,63 @@ test "a chip with no queue opens as an empty one with any geometry" {
   for shape in others(small) + [small] { expect owed_as(shape, image) == [] }
 }
 
+// The header that a geometry gives its sectors on the first lap, with the next one released.
+fn header_for(shape: Geometry) -> List<u8> {
+  with Flash = Chip.new(shape) {
+    var queue = Queue.open()
+    _ = queue.append("")
+    Flash.image[..20] + [0xfe]
+  }
+}
+
+test "a report that imitates a header can fool another geometry, but never its own" {
+  other = Geometry { sector_size: 96, sector_count: 2 }
+  var chip = Chip.new(small)
+  with Flash = edit chip {
+    var queue = Queue.open()
+    queue.mark_delivered(queue.append([u8(1); 38]))
+
+    // Its bytes start at 90. The other geometry's sector 1 then has a header, and one record that
+    // runs to the chip's end.
+    imitation = List.filled(6, u8(1)) + header_for(other) + [70, 0, 0xb9, 0xff, 0xfc]
+    expect queue.append(imitation) == 85 and queue.append([u8(1); 38]) == 149
+    expect queue.erase_ahead()
+  }
+
+  expect owed_as(small, chip.image) == [85, 149]
+  expect owed_as(other, chip.image) == []
+}
+
+test "a torn erase that makes another geometry's header of old data doesn't stop the chip opening" {
+  other = Geometry { sector_size: each(32, 48), sector_count: 6 }
+  shape = Geometry { sector_size: 3 * other.sector_size, sector_count: 2 }
+  var chip = chip_of(shape, List.filled_by(shape.size(), at => if at % shape.sector_size == 0 {
+    u8(0x80)
+  } else {
+    0
+  }))
+
+  var queue = with Flash = edit chip { Queue.open() }
+  at = other.sector_size * each(1, 2)
+  chip.power_on_for(1, :bits(List.filled(at, u8(0)) + header_for(other)))
+  with Flash = edit chip { expect queue.erase_ahead() fails PowerCut {} }
+  expect chip.image[at..at + 21] == header_for(other)
+  expect owed_as(shape, chip.image) == []
+}
+
+test "only a chip with no queue is read for other geometries, once for each"
+    with Flash = Chip.new(small) {
+  _ = Queue.open()
+  expect Flash.read.calls.map(call => call.args.address) == [0, 64, 128, 96, 144, 160]
+
+  var queue = first_sector_delivered(0x5a)
+  expect queue.erase_ahead()
+  since = Flash.read.calls.size
+  _ = Queue.open()
+  expect Flash.read.calls[since..].map(call => call.args.address)
+    == [0, 64, 128, 64, 85, 110, 115, 115, 149, 164, 164]
+}
+
 fn random_step(edit rng: random.Rng, edit queue: Queue) {
   match rng.below(5) {
     0 => _ = queue.erase_ahead()
