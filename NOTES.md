@@ -13,7 +13,7 @@ None.
 7. A report keeps its id, and each later report gets a larger one, unless I erase the chip or start from an older image.
 8. An acknowledgment never marks a report outside its batch, or leaves an earlier one owed, wherever the power is cut.
 9. Reading batch after batch gives exactly the reports that taking them singly would, intact and in order.
-10. With the sender and receiver that README.md shows, every accepted report is kept once and in order, however batches and acknowledgments are lost, repeated or reordered, and wherever the parlour's power is cut, provided that the link comes back.
+10. With the sender and receiver that README.md shows, every accepted report is kept once and in order, however batches and acknowledgments are lost, repeated or reordered, and wherever the parlour's power is cut, provided that the link comes back. That starts afresh if I erase the chip or start from an older image, and then take README.md's steps.
 11. An append that comes straight after `erase_ahead` has returned never erases.
 12. Without power cuts, however often I call `erase_ahead`, the chip has had at most one more erase in all than if I'd never called it.
 13. The receiver never acknowledges a report unless it has kept that id with those bytes.

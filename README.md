@@ -49,7 +49,7 @@ That's demo/basic.stet. It prints that the power failed, and sends Daisy's and C
 | `chip.erase_counts` | How often each sector has been erased. |
 
 - **After a `PowerCut`, open the queue again.** A report that was being appended is then either there whole or not there, so appending it again may queue it twice, under two ids.
-- **Ids only grow,** and last across restarts. They start again if you erase the whole chip, so the receiver then has to forget its last id.
+- **Ids only grow,** and last across restarts. They start again if you erase the whole chip. After that, or a start from an older image, take the steps under [Starting over](#starting-over).
 - **Starting from an older image reuses ids,** since the queue gives out again those that came after the image was saved. So a report is only a repeat if the receiver has kept that id with those bytes. A new report with the same id and the same bytes still passes for a repeat, so put something in each that sets it apart, such as the time.
 - **Erase a chip of zeros before its first use,** by `Flash.erase` of each sector. `Queue.open` fails with `:damaged_at` on any old data that a torn erase could turn into a sector's header. If the chip already has a queue, erase just the sectors that hold only zeros.
 - **Keep one open queue for each chip.** Nothing checks that, and two queues would write over each other's reports. The queue reaches the chip through the `Flash` port in flash.stet, which a driver of your own can provide.
@@ -169,9 +169,19 @@ fn main() {
   }
 }
 ```
-That's demo/batches.stet. It prints the seven reports, once each and in order, although the second packet is lost. After a `PowerCut`, open the queue again and make a new `Sender`. Acknowledgments that were on their way are still good.
+That's demo/batches.stet. It prints the seven reports, once each and in order, although the second packet is lost. After a `PowerCut`, open the queue again and make a new `Sender`. Acknowledgments that were on their way are still good, so long as the chip is as the cut left it.
 
-If a batch has a report that isn't a repeat, and whose id is no larger than the last one kept, `receive` fails with `IdsReused`. It keeps none of that batch and acknowledges nothing, so the reports stay owed until a new receiver takes them. A batch that only came early gives none.
+If a batch has a report that isn't a repeat, and whose id is no larger than the last one kept, `receive` fails with `IdsReused`. It keeps none of that batch and acknowledges nothing, so the reports stay owed until you start over as below. A batch that only came early gives none.
+
+## Starting over
+Erasing the whole chip, or starting from an older image, gives out ids that have been used before. An acknowledgment has only ids, so **a late one from before can mark a new report delivered that was never sent,** and that report is lost. The queue can't tell the two apart. To go on safely, take all of these steps before anything more is appended or sent:
+
+1. Stop the sender and the receiver, and **leave nothing from before on the link, in either direction:** no batch, and no acknowledgment.
+2. **Open the queue again,** once the chip has been erased or the image loaded. One that stayed open would offer bytes that aren't reports, and lose those that it accepts.
+3. **Make a new `Sender`.**
+4. **Make a new `Receiver`.** It may be given reports that the old one kept, since an older image still owes what it owed when it was saved.
+
+The steps don't bring back reports that were owed on the erased chip, or were appended after the image was saved.
 
 ## How it works
 A record takes five bytes more than its report. Its size is written first, then the report, and then a status bit is cleared to mark it valid. Another is cleared when it's delivered. Sizes and sector headers are stored beside their complements, so a torn one is always noticed. layout.stet has the details.
@@ -230,7 +240,8 @@ The chip's program only clears bits that it was asked to, and its erase only set
 ## What's only tested
 - That the chip fails only when an outage has been staged (chip.tests), and that the queue never panics (runs.tests, and tests/outages.tests, which cuts the power at every operation).
 - That the sender and receiver above keep every accepted report once and in order, through lost, repeated and reordered packets and power cuts (demo/batches.tests).
-- That the receiver fails with `IdsReused` just when the Batches section says, and that no report stops being owed before it's kept, whichever image the parlour starts from (demo/batches.tests).
+- That the receiver fails with `IdsReused` just when the Batches section says, and that no report stops being owed before it's kept, whichever image the parlour starts from, if the link is empty when it does (demo/batches.tests).
+- That the steps for starting over work (demo/batches.tests).
 - That batches mixed with single calls agree with a plain list through cuts, and that a cut acknowledgment leaves only its earliest reports marked on the chip, with none skipped (tests/outages.tests, tests/batches.tests).
 - That finding an id reads only its own sector, that large limits cost no more reads, and which address a batch call gives for damage (tests/batches.tests).
 - That a chip of random bytes opens.

@@ -215,6 +215,39 @@ test "a new report with a kept one's id and bytes passes for a repeat" {
   }
 }
 
+fn Parlour.erase_chip(edit self) {
+  with Flash = edit @chip {
+    for sector in 0..small.sector_count { Flash.erase(sector) }
+  }
+}
+
+test "README's steps go on safely after the whole chip is erased" {
+  var parlour = Parlour(), receiver = Receiver {}
+  expect parlour.append("Daisy") == 21
+  parlour.deliver(edit receiver)
+
+  parlour.erase_chip()
+  parlour = Parlour(parlour.chip)
+  receiver = Receiver {}
+  expect parlour.append("Bella") == 21
+  parlour.deliver(edit receiver)
+  expect receiver.kept == [report_of(21, "Bella")] and parlour.owed() == []
+}
+
+// This is why the first of those steps is to empty the link.
+test "an acknowledgment from before the chip was erased marks a report that was never sent" {
+  var parlour = Parlour(), receiver = Receiver {}
+  expect parlour.append("Daisy") == 21
+  late = receiver.receive(parlour.send()) else panic("no acknowledgment")
+  parlour.hear(late)
+
+  parlour.erase_chip()
+  parlour = Parlour(parlour.chip)
+  expect parlour.append("Bella") == 21
+  parlour.hear(late)
+  expect parlour.owed() == []
+}
+
 test "no report stops being owed before it's kept, whichever image the parlour starts from" (
   seed: u32,
 ) {
