@@ -51,7 +51,8 @@ That's demo/basic.stet. It prints that the power failed, and sends Daisy's and C
 - **After a `PowerCut`, open the queue again.** A report that was being appended is then either there whole or not there, so appending it again may queue it twice, under two ids.
 - **Ids only grow,** and last across restarts. They start again if you erase the whole chip. After that, or a start from an older image, take the steps under [Starting over](#starting-over).
 - **Starting from an older image reuses ids,** since the queue gives out again those that came after the image was saved. So a report is only a repeat if the receiver has kept that id with those bytes. A new report with the same id and the same bytes still passes for a repeat, so put something in each that sets it apart, such as the time.
-- **Erase a chip of zeros before its first use,** by `Flash.erase` of each sector. `Queue.open` fails with `:damaged_at` on any old data that a torn erase could turn into a sector's header. If the chip already has a queue, erase just the sectors that hold only zeros.
+- **Erase a chip of zeros before its first use,** by `Flash.erase` of each sector. `Queue.open` fails with `:damaged_at` on any old data that a torn erase could turn into a sector's header.
+- **Never erase a sector yourself to repair a queue.** Erasing any sector of a chip that has a queue, even one that holds only zeros, can lose owed reports without a word, and reuse their ids. If you do it anyway, start over as you would from an older image.
 - **Keep one open queue for each chip.** Nothing checks that, and two queues would write over each other's reports. The queue reaches the chip through the `Flash` port in flash.stet, which a driver of your own can provide.
 - **A queue only opens with its own geometry.** Any other of the same total size fails with `:other_geometry`, also while sector 0 is erased or torn. The one limit is a report whose bytes imitate a header of the other geometry, where that geometry starts a sector. The image may then open with that geometry too.
 - **Damage that the scan finds stops the chip from opening,** and no call salvages the rest. Other data that's safe to erase opens as an empty queue, and is overwritten.

@@ -325,6 +325,20 @@ test "a sector of zeros is refused until it's erased, and the other sectors keep
   expect queue.drain() == reports
 }
 
+// This is why README.md doesn't offer it as a repair.
+test "erasing the newest sector loses its reports without a word, and reuses their ids"
+    with Flash = Chip.new(small) {
+  var queue = Queue.open()
+  ids = [10, 10, 20, 0, 10].map(size => queue.append(List.filled(size, u8(0x5a))))
+  expect ids == [21, 36, 85, 110, 149]
+  Flash.program(128, [u8(0); 64])
+  expect Queue.open() fails :damaged_at(128)
+
+  Flash.erase(2)
+  queue = Queue.open()
+  expect queue.owed == 4 and queue.append([u8(7); 10]) == 149
+}
+
 // A 0 in the stamp would hide the newest sector, and one in the status would hide its release.
 test "a scan reports a stray 0 in the newest sector's header" {
   wrapped = wrapped_chip()
