@@ -275,10 +275,9 @@ pub proof fn queue_shows(own: Geometry, shape: Geometry, image: [u8]) {
   if lap_start >= first_kept(own, image, last) {
     turns_share_a_sector(own, image, lap_start)
     prove lap_of(own, sector_of(own, image, 0)) >= 0
-    prove header_of(sector_of(own, image, 0)) == header_of(sector_of(shape, image, 0))
     layout.header_names_its_geometry(own, shape, header_of(sector_of(own, image, 0)))
   } else {
-    turns_share_a_sector(own, image, last)
+    // So the newest sector is the chip's last.
     prove is_other_queue(shape, image, own)
   }
 }

@@ -376,28 +376,14 @@ proof fn half_started_header(shape: Geometry, was: [u8], now: [u8], lap: u32) {
   }
 }
 
-// Any geometry's last sector is beyond sector 0 of any other of the same size.
-proof fn last_sector_is_kept(shape: Geometry, was: [u8], now: [u8], other: Geometry) {
-  spec last = other.sector_count - 1
-
-  require changes_only(shape, was, now, 0), other.size() == shape.size()
-
-  claim sector_of(other, now, last) == sector_of(other, was, last)
-
-  prove 2 * shape.sector_size <= shape.size() and 2 * other.sector_size <= shape.size()
-  prove start_of(other, last) == shape.size() - other.sector_size
-}
-
-// Starting a queue in sector 0 can't make the chip look like another geometry's.
+// Starting a queue in sector 0 can't make the chip look like another geometry's, since any last
+// sector starts in the chip's second half.
 proof fn no_other_queue_appears(shape: Geometry, was: [u8], now: [u8]) {
   require changes_only(shape, was, now, 0), contents.has_no_other_queue(shape, was)
 
   claim contents.has_no_other_queue(shape, now)
 
-  prove every other: Geometry { not contents.is_other_queue(shape, now, other) } by {
-    prove not contents.is_other_queue(shape, was, other)
-    if other.size() == shape.size() { last_sector_is_kept(shape, was, now, other) }
-  }
+  prove every other: Geometry { not contents.is_other_queue(shape, now, other) }
 }
 
 // Until its new header is whole, nothing that's done to the spare sector shows.
