@@ -1,7 +1,7 @@
 # Notes
 
 ## Open questions
-None.
+- Does a damaged chip *hold a queue* (rule 15)? For now, only one that opens with its own geometry does. If someone erases sector 0 by hand before the last sector has been started, the right geometry reports damage, but another may open it as empty. Refusing that too would take more reads, and would refuse some chips of old data that open today.
 
 ## Rules that must always hold
 1. A report that was accepted is never lost, changed or overtaken before I mark it delivered, wherever the power is cut.

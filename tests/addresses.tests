@@ -9,12 +9,12 @@ Strict is Flash {
   fn geometry(self) -> Geometry { @chip.shape }
 
   fn read(edit self, address: Size, edit into: [u8]) {
-    expect address < @chip.shape.size()
+    expect address < @chip.shape.size() and address + into.size <= @chip.shape.size()
     with Flash = edit @chip { Flash.read(address, edit into) }
   }
 
   fn program(edit self, address: Size, bytes: [u8]) {
-    expect address < @chip.shape.size()
+    expect address < @chip.shape.size() and address + bytes.size <= @chip.shape.size()
     with Flash = edit @chip { Flash.program(address, bytes) }
   }
 
