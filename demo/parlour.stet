@@ -54,13 +54,14 @@ fn Farm.milk_a_cow(edit self, edit queue: Queue) {
 fn Farm.send(edit self, edit queue: Queue) {
   for _ in 0..4 {
     report = queue.oldest() else return
+    id = report.id
     @receive(report)
     if @rng.chance(0.01) { return }  // The acknowledgment was lost.
-    queue.mark_delivered(report.id)
+    queue.mark_delivered(id)
   }
 }
 
-fn Farm.receive(edit self, report: Report) {
+fn Farm.receive(edit self, take report: Report) {
   if report == @last {
     @tally.repeats += 1
     return
