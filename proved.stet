@@ -57,11 +57,12 @@ pub fn open_written_with(edit chip: Chip, own: Geometry) -> Queue {
 
   // A queue only opens with another geometry if its bytes imitate a header of that geometry, where
   // one of that geometry's sectors starts.
-  claim if succeeds and holds_queue and own != chip.shape {
-    any sector in 0..chip.shape.sector_count {
-      contents.lap_of(chip.shape, contents.sector_of(chip.shape, chip.image, sector)) >= 0
+  claim ring.reads_show(old chip.shape, old chip.image)
+    and if succeeds and holds_queue and own != chip.shape {
+      any sector in 0..chip.shape.sector_count {
+        contents.lap_of(chip.shape, contents.sector_of(chip.shape, chip.image, sector)) >= 0
+      }
     }
-  }
 
   proof if holds_queue and own != chip.shape { contents.queue_shows(own, chip.shape, chip.image) }
   open(edit chip)
