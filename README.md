@@ -233,23 +233,23 @@ The chip's program only clears bits that it was asked to, and its erase only set
 ### Where the proofs stop
 - The first list is about `Chip`, with one open queue and nothing else writing to it. A driver of your own has to behave as flash.stet says, and nothing checks that.
 - **The first list isn't proved for a program that calls `acknowledge`.** That call writes only by `mark_delivered`, but what it leaves on the chip, and that the next report still goes in the right place, are only tested.
-- The proof of an acknowledgment's count assumes that the call never reads back a status that it has marked. That's only tested (tests/batches.tests).
+- The proof of an acknowledgment's count assumes that the call never reads back a status that it has marked. That's only tested (test/batches.tests).
 - The claims are about calls that return or fail, so they don't rule out a panic.
 - A chip that opens is safe from then on, but may have lost something before. There's no checksum, so a bit that changed by itself can alter or lose a report unnoticed. In the newest sector's header, one can lose a whole sector's reports without a word, and their ids may be used again.
 - A chip *holds a queue* if a sector has been started, and it opens with its own geometry. One that its own geometry refuses as damaged may look empty to another, if neither its first sector nor its last has a header.
 
 ## What's only tested
-- That the chip fails only when an outage has been staged (chip.tests), and that the queue never panics (runs.tests, and tests/outages.tests, which cuts the power at every operation).
+- That the chip fails only when an outage has been staged (chip.tests), and that the queue never panics (runs.tests, and test/outages.tests, which cuts the power at every operation).
 - That the sender and receiver above keep every accepted report once and in order, through lost, repeated and reordered packets and power cuts (demo/batches.tests).
 - That the receiver fails with `IdsReused` just when the Batches section says, and that no report stops being owed before it's kept, whichever image the parlour starts from, if the link is empty when it does (demo/batches.tests).
 - That the steps for starting over work (demo/batches.tests).
-- That batches mixed with single calls agree with a plain list through cuts, and that a cut acknowledgment leaves only its earliest reports marked on the chip, with none skipped (tests/outages.tests, tests/batches.tests).
-- That finding an id reads only its own sector, that large limits cost no more reads, and which address a batch call gives for damage (tests/batches.tests).
+- That batches mixed with single calls agree with a plain list through cuts, and that a cut acknowledgment leaves only its earliest reports marked on the chip, with none skipped (test/outages.tests, test/batches.tests).
+- That finding an id reads only its own sector, that large limits cost no more reads, and which address a batch call gives for damage (test/batches.tests).
 - That a chip of random bytes opens.
-- That the wrong geometry's error is `:other_geometry`, that the queue's own headers and records imitate no other geometry's header, and that opening a queue with the right one reads nothing for the others (tests/geometry.tests).
+- That the wrong geometry's error is `:other_geometry`, that the queue's own headers and records imitate no other geometry's header, and that opening a queue with the right one reads nothing for the others (test/geometry.tests).
 - Which error and address each kind of damage gives: a missing or stale header in an older sector, a stray 0 in a header or in free space, a bad or wiped size or status, or another geometry (flashqueue.tests).
-- That a sector is erased only to be reused, once for each lap (tests/capacity.tests), and that a cut doesn't repeat an erase that had finished.
-- That erasing ahead costs at most one more erase in all, and that every id and refusal is the one that a chip without the calls gives (tests/capacity.tests).
+- That a sector is erased only to be reused, once for each lap (test/capacity.tests), and that a cut doesn't repeat an erase that had finished.
+- That erasing ahead costs at most one more erase in all, and that every id and refusal is the one that a chip without the calls gives (test/capacity.tests).
 - That a saved image opens again.
 - That it copes with half a million reports, with a chip of 1 GiB, with erasing ahead all around that chip, and with three million reports in batches (test/full_size.stet).
 
