@@ -1,18 +1,6 @@
-// Each sector has room for 43 bytes of records, such as two reports of 16 bytes.
-const small = Geometry { sector_size: 64, sector_count: 3 }
+import ./test/helpers { bytes_of, chip_of, drain, five_reports, owed_in, small }
 
 fn numbered(n: Int) -> List<u8> { copy "report {n.zero_pad(9)}".bytes }
-
-// Delivers everything that's owed, and returns it.
-fn Queue.drain(edit self) -> List<List<u8>> {
-  var reports = List<List<u8>>()
-  while @oldest() is some(report) {
-    @mark_delivered(report.id)
-    reports.push(report.bytes)
-  }
-
-  reports
-}
 
 test "reports come out in order, and stay until they're delivered" with Flash = Chip.new(small) {
   var queue = Queue.open()
@@ -39,7 +27,7 @@ test "a scan finds where things stood" with Flash = Chip.new(small) {
   queue = Queue.open()
   expect queue.owed == 2 and queue.oldest()?.id == ids[1]
   _ = queue.append(numbered(3))
-  expect queue.drain() == [numbered(1), numbered(2), numbered(3)]
+  expect bytes_of(drain(edit queue)) == [numbered(1), numbered(2), numbered(3)]
   expect Queue.open().owed == 0
 }
 
@@ -51,7 +39,7 @@ test "a report may be empty, fill a sector or look like erased flash" with Flash
 
   queue = Queue.open()
   expect queue.append([u8(0); 39]) fails :too_large
-  expect queue.drain() == reports
+  expect bytes_of(drain(edit queue)) == reports
 }
 
 test "a full queue refuses a report, and writes nothing" with Flash = Chip.new(small) {
@@ -61,7 +49,7 @@ test "a full queue refuses a report, and writes nothing" with Flash = Chip.new(s
   image = copy Flash.image
   expect queue.append(numbered(6)) fails :full
   expect Flash.image == image
-  expect queue.drain() == List.filled_by(6, numbered)
+  expect bytes_of(drain(edit queue)) == List.filled_by(6, numbered)
 }
 
 test "only the oldest report can be marked delivered" with Flash = Chip.new(small) {
@@ -101,26 +89,26 @@ test "a sector is reused once all of it is delivered" with Flash = Chip.new(smal
   expect Flash.erase_counts == [1, 0, 0]
 
   queue = Queue.open()
-  expect queue.drain() == List.filled_by(5, n => numbered(n + 2))
+  expect bytes_of(drain(edit queue)) == List.filled_by(5, n => numbered(n + 2))
 }
 
 test "sectors wear evenly, and a restart costs no erase" with Flash = Chip.new(small) {
   for n in 0..60 {
     var queue = Queue.open()
     _ = queue.append(numbered(n))
-    expect queue.drain() == [numbered(n)]
+    expect bytes_of(drain(edit queue)) == [numbered(n)]
   }
 
   expect Flash.erase_counts == [9, 9, 9]
 }
 
 test "a chip that holds other data is erased a sector at a time" {
-  var chip = Chip.from_image(small, List.filled_by(192, i => u8(i))) else panic("wrong size")
+  var chip = chip_of(small, List.filled_by(192, i => u8(i)))
   with Flash = edit chip {
     var queue = Queue.open()
     for n in 0..3 { _ = queue.append(numbered(n)) }
     queue = Queue.open()
-    expect queue.drain() == List.filled_by(3, numbered)
+    expect bytes_of(drain(edit queue)) == List.filled_by(3, numbered)
   }
 
   expect chip.erase_counts == [1, 1, 0]
@@ -133,7 +121,7 @@ test "one stray bit at the end of a sector is erased before the sector is used" 
     var queue = Queue.open()
     report = List.filled(queue.max_report_size(), u8(0xff))
     _ = queue.append(report)
-    expect Flash.erase_counts == [1, 0] and queue.drain() == [report]
+    expect Flash.erase_counts == [1, 0] and bytes_of(drain(edit queue)) == [report]
   }
 }
 
@@ -146,7 +134,7 @@ test "the last lap ends in a refusal, and not in ids that start again"
   var queue = Queue.open()
   for n in 0..2 { _ = queue.append(numbered(n)) }
   expect queue.append(numbered(2)) fails :worn_out
-  expect queue.drain() == [numbered(0), numbered(1)]
+  expect bytes_of(drain(edit queue)) == [numbered(0), numbered(1)]
 }
 
 test "no sector is erased ahead for a lap that will never come" with Flash = Chip.new(small) {
@@ -175,17 +163,14 @@ fn sample_image() -> List<u8> {
   chip.image
 }
 
-fn drain_image(shape: Geometry, image: [u8]) -> List<List<u8>> {
-  with Flash = (Chip.from_image(shape, copy image) else panic("wrong size")) {
-    var queue = Queue.open()
-    queue.drain()
-  }
+fn open_image(shape: Geometry, image: [u8]) -> Queue {
+  with Flash = chip_of(shape, image) { Queue.open() }
 }
 
 test "a saved image opens, but only with its own geometry" {
-  expect drain_image(small, sample_image()) == List.filled_by(3, numbered)
+  expect bytes_of(owed_in(small, sample_image())) == List.filled_by(3, numbered)
   other = Geometry { sector_size: 96, sector_count: 2 }
-  expect drain_image(other, sample_image()) fails :other_geometry
+  expect open_image(other, sample_image()) fails :other_geometry
 }
 
 test "a scan reports what no power cut could have done" {
@@ -200,17 +185,17 @@ test "a scan reports what no power cut could have done" {
 
   var image = sample_image()
   image[at..at + bytes.size].copy_from(bytes)
-  expect drain_image(small, image) fails :damaged_at(address) and address == reported
+  expect open_image(small, image) fails :damaged_at(address) and address == reported
 }
 
 test "no flipped bit makes the queue panic, or spoils a report that's added afterward" {
   for bit in 0..8 * small.size() {
     var image = sample_image()
     image[bit / 8] ^= u8(1 << (bit % 8))
-    with Flash = (Chip.from_image(small, image) else panic("wrong size")) {
+    with Flash = chip_of(small, image) {
       var queue = Queue.open() catch Unreadable.damaged_at(_) { continue }
       _ = queue.append(numbered(9))
-      expect queue.drain().last() == numbered(9)
+      expect bytes_of(drain(edit queue)).last() == numbered(9)
     }
   }
 }
@@ -231,12 +216,12 @@ fn wrapped_chip() -> Chip {
 
 test "a scan reports a missing header in any sector before the newest" {
   wrapped = wrapped_chip()
-  expect drain_image(wrapped.shape, wrapped.image) == List.filled_by(4, n => numbered(n + 6))
+  expect bytes_of(owed_in(wrapped.shape, wrapped.image)) == List.filled_by(4, n => numbered(n + 6))
 
   start = 48 * each(2, 3, 0)
   var image = copy wrapped.image
   image[start..start + 48].fill(0xff)
-  expect drain_image(wrapped.shape, image) fails :damaged_at(address) and address == start
+  expect open_image(wrapped.shape, image) fails :damaged_at(address) and address == start
 }
 
 test "a scan reports a sector that's left from an earlier lap" {
@@ -244,7 +229,7 @@ test "a scan reports a sector that's left from an earlier lap" {
   (start, lap): (Int, u32) = each((96, 0), (144, 0), (0, 0), (0, 1))
   var image = copy wrapped.image
   image[start..start + 21].copy_from(layout.sector_header(wrapped.shape, lap))
-  expect drain_image(wrapped.shape, image) fails :damaged_at(address) and address == start
+  expect open_image(wrapped.shape, image) fails :damaged_at(address) and address == start
 }
 
 test "damage after a delivered report stops the queue, and nothing that's owed is erased"
@@ -299,16 +284,16 @@ test "a torn erase of old data costs no accepted report, and brings back no old 
   var image = List.filled(shape.size(), u8(0xff))
   image[64..128].copy_from(old_sector)
   image[64..64 + each(1, 64)].fill(0)
-  expect drain_image(shape, image) fails :damaged_at(64)
+  expect open_image(shape, image) fails :damaged_at(64)
 
   // It can't take away a 1 that no header has.
   image[64] = 0x80
-  var used = Chip.from_image(shape, image) else panic("wrong size")
+  var used = chip_of(shape, image)
   var queue = with Flash = edit used { Queue.open() }
   with Flash = edit used { _ = queue.append(numbered(0)) }
   used.power_on_for(1, :bits(old_sector))
   with Flash = edit used { expect queue.append([u8(1); 38]) fails PowerCut {} }
-  expect drain_image(shape, used.image) == [numbered(0)]
+  expect bytes_of(owed_in(shape, used.image)) == [numbered(0)]
 }
 
 test "a sector of zeros is refused until it's erased, and the other sectors keep their reports"
@@ -322,20 +307,18 @@ test "a sector of zeros is refused until it's erased, and the other sectors keep
 
   Flash.erase(2)
   queue = Queue.open()
-  expect queue.drain() == reports
+  expect bytes_of(drain(edit queue)) == reports
 }
 
 // This is why README.md doesn't offer it as a repair.
 test "erasing the newest sector loses its reports without a word, and reuses their ids"
     with Flash = Chip.new(small) {
-  var queue = Queue.open()
-  ids = [10, 10, 20, 0, 10].map(size => queue.append(List.filled(size, u8(0x5a))))
-  expect ids == [21, 36, 85, 110, 149]
+  _ = five_reports(0x5a)
   Flash.program(128, [u8(0); 64])
   expect Queue.open() fails :damaged_at(128)
 
   Flash.erase(2)
-  queue = Queue.open()
+  var queue = Queue.open()
   expect queue.owed == 4 and queue.append([u8(7); 10]) == 149
 }
 
@@ -347,7 +330,7 @@ test "a scan reports a stray 0 in the newest sector's header" {
     image[48 + bit / 8] &= ~u8(1 << (bit % 8))
     is_release = bit == 8 * layout.sector_status_at
     if image == wrapped.image or is_release { continue }
-    expect drain_image(wrapped.shape, image) fails :damaged_at(48)
+    expect open_image(wrapped.shape, image) fails :damaged_at(48)
   }
 }
 
@@ -355,7 +338,7 @@ test "a scan reports a record whose header is wiped, in any sector" {
   at = each(21, 42, 85)
   var image = sample_image()
   image[at..at + record_header_size].fill(0xff)
-  expect drain_image(small, image) fails :damaged_at(address) and address == at
+  expect open_image(small, image) fails :damaged_at(address) and address == at
 }
 
 test "a delivery reports a stray 0 after the last record of an older sector"

@@ -1,4 +1,5 @@
 import random
+import ./test/helpers { chip_of }
 
 // The proof only covers runs that return, so this shows that they do, over several laps.
 test "the proved run doesn't panic" (seed: u32) {
@@ -16,7 +17,7 @@ test "the proved run doesn't panic" (seed: u32) {
 
   expect agrees_with_a_list(shape, spells)
 
-  var used = Chip.from_image(shape, rng.bytes(shape.size())) else panic("wrong size")
+  var used = chip_of(shape, rng.bytes(shape.size()))
   expect used_chip_agrees_with_a_list(edit used, spells)
   expect used.erase_counts.all(count => count > 0)
 }

@@ -1,6 +1,7 @@
 import flashqueue { PowerCut, Refusal }
 import random
 import system { FakeLog, FakeStdout }
+import ../test/helpers { ids_of, small }
 
 test "every report arrives once, although a packet is lost" {
   var stdout = FakeStdout.new()
@@ -96,8 +97,6 @@ test "every accepted report is kept once and in order, whatever the link and the
   expect every i in 1..kept.size { kept[i - 1].id < kept[i].id }
 }
 
-const small = Geometry { sector_size: 64, sector_count: 3 }
-
 fn report_of(id: Int, text: Str) -> Report { Report { id, bytes: copy text.bytes } }
 
 // The parlour's end of a link that loses nothing.
@@ -130,7 +129,7 @@ fn Parlour.owed_reports(edit self) -> List<Report> {
   with Flash = edit @chip { @queue.read_batch(100, 1000).reports }
 }
 
-fn Parlour.owed(edit self) -> List<Int> { @owed_reports().map(report => report.id) }
+fn Parlour.owed(edit self) -> List<Int> { ids_of(@owed_reports()) }
 
 test "a report that reuses a kept id stays owed" {
   var parlour = Parlour(), receiver = Receiver {}
@@ -163,7 +162,7 @@ test "a report whose id the receiver has passed stays owed" {
   parlour = Parlour(saved)
   expect parlour.append("Molly") == 31
   expect parlour.deliver(edit receiver) fails IdsReused { id: 31 }
-  expect receiver.kept.map(report => report.id) == [21, 85]
+  expect ids_of(receiver.kept) == [21, 85]
   expect parlour.owed() == [31]
 }
 

@@ -2,6 +2,7 @@
 
 import flashqueue { Chip, Geometry, Queue }
 import flashqueue/flash { Flash }
+import ./helpers { bytes_of, ids_of, small }
 
 type Strict { chip: Chip }
 
@@ -23,8 +24,7 @@ Strict is Flash {
   }
 }
 
-test "an empty report may end the chip"
-    with Flash = Strict { chip: Chip.new(Geometry { sector_size: 64, sector_count: 3 }) } {
+test "an empty report may end the chip" with Flash = Strict { chip: Chip.new(small) } {
   var queue = Queue.open()
   reports = [38, 38, 33, 0].map(size => List.filled(size, u8(size)))
   expect reports.map(report => queue.append(report)) == [21, 85, 149, 187]
@@ -32,8 +32,8 @@ test "an empty report may end the chip"
 
   queue = Queue.open()
   batch = queue.read_batch(10, 1000)
-  expect batch.reports.map(report => report.id) == [21, 85, 149, 187]
-  expect batch.reports.map(report => report.bytes) == reports
+  expect ids_of(batch.reports) == [21, 85, 149, 187]
+  expect bytes_of(batch.reports) == reports
   for report in batch.reports {
     expect queue.oldest() == report
     queue.mark_delivered(report.id)

@@ -5,19 +5,11 @@ import flashqueue {
   UnknownId,
 }
 import flashqueue/flash { Flash }
+import ./helpers { five_reports, ids_of, small }
 
-const small = Geometry { sector_size: 64, sector_count: 3 }
 const no_limit = Int.max_value()
 
-// Appends reports 21 and 36 to sector 0, 85 and 110 to sector 1, and 149 to sector 2.
-fn five_reports() -> Queue {
-  var queue = Queue.open()
-  ids = [10, 10, 20, 0, 10].map(size => queue.append(List.filled(size, u8(size))))
-  expect ids == [21, 36, 85, 110, 149]
-  queue
-}
-
-fn ids(batch: Batch) -> List<Int> { batch.reports.map(report => report.id) }
+fn ids(batch: Batch) -> List<Int> { ids_of(batch.reports) }
 
 test "a batch is the longest run that keeps both limits" with Flash = Chip.new(small) {
   var queue = five_reports()

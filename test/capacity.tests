@@ -3,6 +3,7 @@
 import flashqueue { Chip, Geometry, Queue, Refusal }
 import random
 import flashqueue/flash { Flash }
+import ./helpers { chip_of }
 
 data ModelSector { free: Int, owed: Int }
 
@@ -76,7 +77,7 @@ test "erasing ahead changes no answer, and only moves an erase earlier" (seed: u
   image = List.filled(shape.size(), if held_other_data { u8(0x55) } else { 0xff })
 
   // Both chips get the same reports, and only the early one is erased ahead.
-  var early = Chip.from_image(shape, image) else panic("wrong size")
+  var early = chip_of(shape, image)
   var late = copy early, model = Model { shape }
   var early_queue = with Flash = edit early { Queue.open() }
   var late_queue = with Flash = edit late { Queue.open() }

@@ -2,23 +2,9 @@
 
 import flashqueue { Chip, Geometry, MustReopen, PowerCut, Queue, Tear }
 import flashqueue/flash { Flash }
+import ./helpers { first_sector_delivered, ids_of, owed_in, small }
 
-const small = Geometry { sector_size: 64, sector_count: 3 }
-
-fn report_of(size: Size) -> List<u8> { List.filled(size, 0x5a) }
-
-// Sector 0 has only delivered reports. Sector 1 owes 85 and 110, and sector 2 owes 149.
-fn first_sector_delivered() -> Queue {
-  var queue = Queue.open()
-  expect [10, 10, 20, 0, 10].map(size => queue.append(report_of(size))) == [21, 36, 85, 110, 149]
-  expect queue.acknowledge(21, 36) == 2
-  queue
-}
-
-fn owed_on_reopening() -> List<Int> {
-  var queue = Queue.open()
-  queue.read_batch(100, 1000).reports.map(report => report.id)
-}
+fn filler(size: Size) -> List<u8> { List.filled(size, 0x5a) }
 
 fn expect_nothing_to_erase(edit queue: Queue, edit chip: Chip) {
   was = copy chip
@@ -36,16 +22,16 @@ test "its erase takes the place of the append's, also after a restart" {
   queue = with Flash = edit chip { Queue.open() }
   expect_nothing_to_erase(edit queue, edit chip)
 
-  with Flash = edit chip { expect queue.append(report_of(38)) == 213 }
+  with Flash = edit chip { expect queue.append(filler(38)) == 213 }
   expect chip.erase_counts == [1, 0, 0]
 }
 
 test "reports go on filling the newest sector" with Flash = Chip.new(small) {
   var queue = first_sector_delivered()
   expect queue.erase_ahead()
-  expect [10, 8, 0].map(size => queue.append(report_of(size))) == [164, 179, 213]
+  expect [10, 8, 0].map(size => queue.append(filler(size))) == [164, 179, 213]
   expect Flash.erase_counts == [1, 0, 0]
-  expect owed_on_reopening() == [85, 110, 149, 164, 179, 213]
+  expect ids_of(owed_in(small, Flash.image)) == [85, 110, 149, 164, 179, 213]
 }
 
 test "it never goes further than the next sector" with Flash = Chip.new(small) {
@@ -54,9 +40,9 @@ test "it never goes further than the next sector" with Flash = Chip.new(small) {
   expect List.filled_by(3, _ => queue.erase_ahead()) == [true, false, false]
   expect Flash.erase_counts == [1, 0, 0]
 
-  expect queue.append(report_of(38)) == 213
+  expect queue.append(filler(38)) == 213
   expect queue.erase_ahead()
-  expect queue.append(report_of(38)) == 277
+  expect queue.append(filler(38)) == 277
   expect Flash.erase_counts == [1, 1, 0]
 }
 
@@ -70,16 +56,16 @@ test "after a cut and reopening, the same call finishes the job" with Flash = Ch
 
   Flash.power_on()
   image = copy Flash.image
-  expect queue.append(report_of(0)) fails MustReopen {}
+  expect queue.append(filler(0)) fails MustReopen {}
   expect queue.erase_ahead() fails MustReopen {}
-  expect Flash.image == image and owed_on_reopening() == [85, 110, 149]
+  expect Flash.image == image and ids_of(owed_in(small, Flash.image)) == [85, 110, 149]
 
   queue = Queue.open()
   was_finished = operations == 2 and tear is :everything
   expect queue.erase_ahead() == not was_finished
   erases = if operations == 2 and not was_finished { 2 } else { 1 }
   expect Flash.erase_counts == [erases, 0, 0]
-  expect queue.append(report_of(38)) == 213
+  expect queue.append(filler(38)) == 213
   expect Flash.erase_counts == [erases, 0, 0]
 }
 
@@ -95,7 +81,7 @@ test "an erased chip needs no erase" {
   expect_nothing_to_erase(edit queue, edit chip)
   expect chip.image.all(byte => byte == 0xff)
 
-  with Flash = edit chip { expect queue.append(report_of(10)) == 21 }
+  with Flash = edit chip { expect queue.append(filler(10)) == 21 }
   expect_nothing_to_erase(edit queue, edit chip)
   expect chip.erase_counts == [0, 0, 0]
 }
@@ -104,7 +90,7 @@ test "other data is erased ahead too, from sector 0 on" with Flash = Chip.new(sm
   Flash.program(0, [u8(0x55); 192])
   var queue = Queue.open()
   expect queue.owed == 0 and queue.erase_ahead()
-  expect queue.append(report_of(10)) == 21
+  expect queue.append(filler(10)) == 21
   expect Flash.erase_counts == [1, 0, 0]
 
   expect queue.erase_ahead()
@@ -129,7 +115,7 @@ test "a parlour that makes the call between cows never erases in an append" {
 }
 
 fn pass_a_report(edit queue: Queue) -> Int {
-  id = queue.append(report_of(42))
+  id = queue.append(filler(42))
   queue.mark_delivered(id)
   id
 }
@@ -138,13 +124,13 @@ test "a sector isn't erased until its last report is delivered" {
   var chip = Chip.new(Geometry { sector_size: 64, sector_count: each(2, 3) })
   var queue = with Flash = edit chip { Queue.open() }
   with Flash = edit chip {
-    for _ in 0..2 * Flash.shape.sector_count { _ = queue.append(report_of(10)) }
+    for _ in 0..2 * Flash.shape.sector_count { _ = queue.append(filler(10)) }
   }
 
   for id in [21, 36] {
     expect_nothing_to_erase(edit queue, edit chip)
     with Flash = edit chip {
-      expect queue.append(report_of(38)) fails :full
+      expect queue.append(filler(38)) fails :full
       queue.mark_delivered(id)
     }
   }

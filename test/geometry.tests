@@ -3,8 +3,7 @@
 import flashqueue { Chip, Geometry, PowerCut, Queue, Refusal, Tear }
 import random
 import flashqueue/flash { Flash }
-
-const small = Geometry { sector_size: 64, sector_count: 3 }
+import ./helpers { chip_of, first_sector_delivered, ids_of, owed_in, small }
 
 // Every other geometry of the same total size.
 fn others(shape: Geometry) -> List<Geometry> {
@@ -16,17 +15,6 @@ fn others(shape: Geometry) -> List<Geometry> {
 
 expect others(small).map(other => other.sector_size) == [96, 48, 32]
 
-fn chip_of(shape: Geometry, image: [u8]) -> Chip {
-  Chip.from_image(shape, copy image) else panic("wrong size")
-}
-
-fn owed_as(shape: Geometry, image: [u8]) -> List<Int> {
-  with Flash = chip_of(shape, image) {
-    var queue = Queue.open()
-    queue.read_batch(1000, 10_000).reports.map(report => report.id)
-  }
-}
-
 fn expect_others_refused(chip: Chip) {
   for other in others(chip.shape) {
     with Flash = chip_of(other, chip.image) {
@@ -34,14 +22,6 @@ fn expect_others_refused(chip: Chip) {
       expect Flash.image == chip.image
     }
   }
-}
-
-// Sector 0 has only delivered reports. Sector 1 owes 85 and 110, and sector 2 owes 149.
-fn first_sector_delivered(byte: u8) -> Queue {
-  var queue = Queue.open()
-  ids = [10, 10, 20, 0, 10].map(size => queue.append(List.filled(size, byte)))
-  expect ids == [21, 36, 85, 110, 149] and queue.acknowledge(21, 36) == 2
-  queue
 }
 
 test "other geometries are refused after sector 0 is erased ahead" {
@@ -53,7 +33,7 @@ test "other geometries are refused after sector 0 is erased ahead" {
   }
 
   expect_others_refused(chip)
-  expect owed_as(small, chip.image) == [85, 110, 149]
+  expect ids_of(owed_in(small, chip.image)) == [85, 110, 149]
 }
 
 test "other geometries are refused wherever the append that reuses sector 0 is cut" {
@@ -70,12 +50,12 @@ test "other geometries are refused wherever the append that reuses sector 0 is c
 
   expect_others_refused(chip)
   is_valid = chip.image[25] == 0xfe
-  expect owed_as(small, chip.image) == [85, 110, 149, 213][..if is_valid { 4 } else { 3 }]
+  expect ids_of(owed_in(small, chip.image)) == [85, 110, 149, 213][..if is_valid { 4 } else { 3 }]
 }
 
 test "a chip with no queue opens as an empty one with any geometry" {
   image = List.filled(192, each(u8(0xff), 0x55))
-  for shape in others(small) + [small] { expect owed_as(shape, image) == [] }
+  for shape in others(small) + [small] { expect owed_in(shape, image) == [] }
 }
 
 // The header that a geometry gives its sectors on the first lap, with the next one released.
@@ -101,8 +81,8 @@ test "a report that imitates a header can fool another geometry, but never its o
     expect queue.erase_ahead()
   }
 
-  expect owed_as(small, chip.image) == [85, 149]
-  expect owed_as(other, chip.image) == []
+  expect ids_of(owed_in(small, chip.image)) == [85, 149]
+  expect owed_in(other, chip.image) == []
 }
 
 test "a torn erase that makes another geometry's header of old data doesn't stop the chip opening" {
@@ -119,7 +99,7 @@ test "a torn erase that makes another geometry's header of old data doesn't stop
   chip.power_on_for(1, :bits(List.filled(at, u8(0)) + header_for(other)))
   with Flash = edit chip { expect queue.erase_ahead() fails PowerCut {} }
   expect chip.image[at..at + 21] == header_for(other)
-  expect owed_as(shape, chip.image) == []
+  expect owed_in(shape, chip.image) == []
 }
 
 test "only a chip with no queue is read for other geometries, once for each"
@@ -127,7 +107,7 @@ test "only a chip with no queue is read for other geometries, once for each"
   _ = Queue.open()
   expect Flash.read.calls.map(call => call.args.address) == [0, 64, 128, 96, 144, 160]
 
-  var queue = first_sector_delivered(0x5a)
+  var queue = first_sector_delivered()
   expect queue.erase_ahead()
   since = Flash.read.calls.size
   _ = Queue.open()

@@ -6,6 +6,7 @@ import flashqueue {
 }
 import random
 import flashqueue/flash { Flash }
+import ./helpers { chip_of, owed_in }
 
 data Request { most_reports: Int, most_bytes: Int, after: Int? }
 
@@ -23,21 +24,6 @@ fn Rig.new(shape: Geometry) -> Rig {
   var chip = Chip.new(shape)
   queue = with Flash = edit chip { Queue.open() }
   Rig { chip, queue }
-}
-
-// Returns all that a restart would deliver, without disturbing the chip.
-fn survivors(chip: Chip) -> List<Report> {
-  var spare = copy chip, reports = List<Report>()
-  spare.power_on()
-  with Flash = edit spare {
-    var queue = Queue.open()
-    while queue.oldest() is some(report) {
-      queue.mark_delivered(report.id)
-      reports.push(report)
-    }
-  }
-
-  reports
 }
 
 fn Rig.accept(edit self, report: Report) {
@@ -164,7 +150,7 @@ fn Rig.acknowledge(edit self, first: Int, last: Int) {
 // The step that was cut short may have taken effect or not, but nothing else may have changed.
 fn Rig.recover(edit self, step: Step) {
   @cuts += 1
-  found = survivors(@chip)
+  found = owed_in(@chip.shape, @chip.image)
   match step {
     :append(bytes) if found.size > @owed.size => @accept(Report { id: found[@owed.size].id, bytes })
     :deliver if found.size < @owed.size => { @owed.remove(0) }
@@ -184,7 +170,7 @@ fn Rig.run(edit self, step: Step) {
   owed_before = copy @owed
   @try_step(step) catch PowerCut {} { @recover(step) }
 
-  expect survivors(@chip) == @owed
+  expect owed_in(@chip.shape, @chip.image) == @owed
   expect @queue.owed == @owed.size
   expect step is :append(_) | :erase_ahead or @chip.erase_counts == erases_before
   for report in owed_before {
@@ -254,7 +240,7 @@ test "the power is cut at every operation on a chip that held other data" {
   var operations = 0
   loop {
     var rig = Rig.new(shape)
-    rig.chip = Chip.from_image(shape, image) else panic("wrong size")
+    rig.chip = chip_of(shape, image)
     rig.run(:restart)
     rig.chip.power_on_for(operations, tear)
     for step in steps { rig.run(step) }
