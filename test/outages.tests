@@ -20,8 +20,7 @@ type Step =
 
 type Rig { chip: Chip, queue: Queue, owed: List<Report> = [], newest_id: Int = -1, cuts: Int = 0 }
 
-fn Rig.new(shape: Geometry) -> Rig {
-  var chip = Chip.new(shape)
+fn Rig.new(take chip: Chip) -> Rig {
   queue = with Flash = edit chip { Queue.open() }
   Rig { chip, queue }
 }
@@ -207,24 +206,26 @@ const tears: List<Tear> = [
   :bits(List.filled_by(64, i => if i > 20 { 0x55 } else { 0 })),
 ]
 
+// Takes the steps again and again from this chip, with the cut one operation later each time.
+// Returns the chip of the first run that ends before its cut, and how many operations that took.
+fn cut_every_operation(chip: Chip, steps: [Step], tear: Tear) -> (Chip, Int) {
+  var operations = 0
+  loop {
+    var rig = Rig.new(chip)
+    rig.run(:restart)
+    rig.chip.power_on_for(operations, tear)
+    for step in steps { rig.run(step) }
+    if rig.cuts == 0 { return (rig.chip, operations) }
+    operations += 1
+  }
+}
+
 test "the power is cut at every operation of a workload" {
   shape = Geometry { sector_size: 64, sector_count: each(2, 3) }
   tear = tears[each(0..tears.size)]
   steps = each(workload(), erasing_ahead(workload()))
-  var operations = 0
-  loop {
-    var rig = Rig.new(shape)
-    rig.chip.power_on_for(operations, tear)
-    for step in steps { rig.run(step) }
-    if rig.cuts == 0 {
-      expect rig.chip.erase_counts.all(count => count > 0)
-      break
-    }
-
-    operations += 1
-  }
-
-  expect operations > 100
+  (uncut, operations) = cut_every_operation(Chip.new(shape), steps, tear)
+  expect uncut.erase_counts.all(count => count > 0) and operations > 100
 }
 
 test "the power is cut at every operation on a chip that held other data" {
@@ -237,20 +238,8 @@ test "the power is cut at every operation on a chip that held other data" {
   tear = tears[each(0..tears.size)]
   appends = copy workload()[..9]
   steps = each(appends, erasing_ahead(appends))
-  var operations = 0
-  loop {
-    var rig = Rig.new(shape)
-    rig.chip = chip_of(shape, image)
-    rig.run(:restart)
-    rig.chip.power_on_for(operations, tear)
-    for step in steps { rig.run(step) }
-    if rig.cuts == 0 {
-      expect rig.chip.erase_counts == [1, 1, 1]
-      break
-    }
-
-    operations += 1
-  }
+  (uncut, _) = cut_every_operation(chip_of(shape, image), steps, tear)
+  expect uncut.erase_counts == [1, 1, 1]
 }
 
 fn random_tear(edit rng: random.Rng, sector_size: Size) -> Tear {
@@ -266,26 +255,35 @@ fn random_tear(edit rng: random.Rng, sector_size: Size) -> Tear {
   :bits(mask)
 }
 
-test "cuts come one after another, on chips of any shape" (seed: u32) {
+// Plays 300 rounds on a chip of any shape. After each cut it stages another, which lets fewer than
+// `longest_spell` operations finish. The uplink is bad and good by turns, and `play` is told when
+// it's bad, so that the queue both fills and empties.
+fn cut_after_cut(seed: u32, longest_spell: Int, play: fn(edit Rig, edit random.Rng, Bool)) {
   var rng = random.new(seed)
   shape = Geometry { sector_size: rng.between(32, 100), sector_count: rng.between(2, 5) }
-  var rig = Rig.new(shape), cuts_staged = 0
+  var rig = Rig.new(Chip.new(shape)), cuts_staged = 0
   for n in 0..300 {
     if rig.cuts == cuts_staged {
-      rig.chip.power_on_for(rng.below(1 + rng.below(20)), random_tear(edit rng, shape.sector_size))
+      operations = rng.below(1 + rng.below(longest_spell))
+      rig.chip.power_on_for(operations, random_tear(edit rng, shape.sector_size))
       cuts_staged += 1
     }
 
-    // The uplink is good and bad by turns, so the queue both fills and empties.
-    if rng.chance(if n / 30 % 2 == 0 { 0.2 } else { 0.7 }) {
+    play(edit rig, edit rng, n / 30 % 2 == 0)
+  }
+
+  expect rig.cuts > 10 and rig.chip.erase_counts.sum() > 0
+}
+
+test "cuts come one after another, on chips of any shape" (seed: u32) {
+  cut_after_cut(seed, 20, (edit rig, edit rng, is_filling) => {
+    if rng.chance(if is_filling { 0.2 } else { 0.7 }) {
       rig.run(:deliver)
     } else {
       size = rng.between(0, rng.between(0, rig.queue.max_report_size()))
       rig.run(:append(if rng.chance(0.2) { List.filled(size, 0xff) } else { rng.bytes(size) }))
     }
-  }
-
-  expect rig.cuts > 10 and rig.chip.erase_counts.sum() > 0
+  })
 }
 
 // Returns an id that's likely to be owed, and otherwise one that's near those that are.
@@ -294,8 +292,8 @@ fn Rig.random_id(self, edit rng: random.Rng) -> Int {
   @newest_id + 50 - rng.below(@chip.shape.size() + 100)
 }
 
-fn Rig.random_step(self, edit rng: random.Rng, append_chance: F64) -> Step {
-  if rng.chance(append_chance) {
+fn Rig.random_step(self, edit rng: random.Rng, is_filling: Bool) -> Step {
+  if rng.chance(if is_filling { 0.7 } else { 0.2 }) {
     size = rng.between(0, rng.between(0, @queue.max_report_size()))
     empty_record: [u8; 5] = [0x00, 0x00, 0xff, 0xff, 0xfe]
     if rng.chance(0.5) {
@@ -318,40 +316,20 @@ fn Rig.random_step(self, edit rng: random.Rng, append_chance: F64) -> Step {
 }
 
 test "batches mix with single calls, through one cut after another" (seed: u32) {
-  var rng = random.new(seed)
-  shape = Geometry { sector_size: rng.between(32, 100), sector_count: rng.between(2, 5) }
-  var rig = Rig.new(shape), cuts_staged = 0
-  for n in 0..300 {
-    if rig.cuts == cuts_staged {
-      rig.chip.power_on_for(rng.below(1 + rng.below(40)), random_tear(edit rng, shape.sector_size))
-      cuts_staged += 1
-    }
-
-    rig.run(rig.random_step(edit rng, if n / 30 % 2 == 0 { 0.7 } else { 0.2 }))
-  }
-
-  expect rig.cuts > 10 and rig.chip.erase_counts.sum() > 0
+  cut_after_cut(seed, 40, (edit rig, edit rng, is_filling) => {
+    rig.run(rig.random_step(edit rng, is_filling))
+  })
 }
 
 test "erasing ahead mixes with the other calls, through one cut after another" (seed: u32) {
-  var rng = random.new(seed)
-  shape = Geometry { sector_size: rng.between(32, 100), sector_count: rng.between(2, 5) }
-  var rig = Rig.new(shape), cuts_staged = 0
-  for n in 0..300 {
-    if rig.cuts == cuts_staged {
-      rig.chip.power_on_for(rng.below(1 + rng.below(20)), random_tear(edit rng, shape.sector_size))
-      cuts_staged += 1
-    }
-
+  cut_after_cut(seed, 20, (edit rig, edit rng, is_filling) => {
     if rng.chance(0.3) { rig.run(:erase_ahead) }
-    rig.run(rig.random_step(edit rng, if n / 30 % 2 == 0 { 0.7 } else { 0.2 }))
-  }
-
-  expect rig.cuts > 10 and rig.chip.erase_counts.sum() > 0
+    rig.run(rig.random_step(edit rng, is_filling))
+  })
 }
 
 test "a queue that was cut short does nothing until it's opened again" {
-  var rig = Rig.new(Geometry { sector_size: 64, sector_count: 2 })
+  var rig = Rig.new(Chip.new(Geometry { sector_size: 64, sector_count: 2 }))
   rig.run(:append(copy "Daisy".bytes))
   rig.chip.power_on_for(1, :everything)
   step = each(Step.deliver, :append(copy "Clover".bytes), :erase_ahead)
@@ -370,7 +348,7 @@ test "a queue that was cut short does nothing until it's opened again" {
 }
 
 test "a half-written record costs only its own space" {
-  var rig = Rig.new(Geometry { sector_size: 256, sector_count: 2 })
+  var rig = Rig.new(Chip.new(Geometry { sector_size: 256, sector_count: 2 }))
   rig.run(:append(copy "Daisy".bytes))
 
   // Two cuts tear the size, two tear the report, and one comes just before the status.
@@ -385,7 +363,7 @@ test "a half-written record costs only its own space" {
 }
 
 test "cuts while a sector's header is written don't cost another erase" {
-  var rig = Rig.new(Geometry { sector_size: 32, sector_count: 2 })
+  var rig = Rig.new(Chip.new(Geometry { sector_size: 32, sector_count: 2 }))
   report = copy "Clover".bytes
   for step in [Step.append(report), :append(report), :deliver] { rig.run(step) }
 
