@@ -10,6 +10,24 @@ pub fn chip_of(shape: Geometry, image: [u8]) -> Chip {
   Chip.from_image(shape, copy image) else panic("wrong size")
 }
 
+pub fn open_image(shape: Geometry, image: [u8]) -> Queue {
+  with Flash = chip_of(shape, image) { Queue.open() }
+}
+
+// A report of 16 bytes.
+pub fn numbered(n: Int) -> List<u8> { copy "report {n.zero_pad(9)}".bytes }
+
+// Returns the image of a queue that has reports at addresses 21, 42 and 85.
+pub fn sample_image() -> List<u8> {
+  var chip = Chip.new(small)
+  with Flash = edit chip {
+    var queue = Queue.open()
+    for n in 0..3 { _ = queue.append(numbered(n)) }
+  }
+
+  chip.image
+}
+
 // Appends reports 21 and 36 to sector 0, 85 and 110 to sector 1, and 149 to sector 2. Each is
 // filled with this byte, or else with its own size.
 pub fn five_reports(byte: u8? = none) -> Queue {
