@@ -247,7 +247,7 @@ The chip's program only clears bits that it was asked to, and its erase only set
 - That finding an id reads only its own sector, that large limits cost no more reads, and which address a batch call gives for damage (test/batches.tests).
 - That a chip of random bytes opens.
 - That the wrong geometry's error is `:other_geometry`, that the queue's own headers and records imitate no other geometry's header, and that opening a queue with the right one reads nothing for the others (test/geometry.tests).
-- Which error and address each kind of damage gives: a missing or stale header in an older sector, a stray 0 in a header or in free space, a bad or wiped size or status, or another geometry (flashqueue.tests).
+- Which error and address each kind of damage gives: a missing or stale header in an older sector, a stray 0 in a header or in free space, a bad or wiped size or status, or another geometry (test/damage.tests, test/geometry.tests).
 - That a sector is erased only to be reused, once for each lap (test/capacity.tests), and that a cut doesn't repeat an erase that had finished.
 - That erasing ahead costs at most one more erase in all, and that every id and refusal is the one that a chip without the calls gives (test/capacity.tests).
 - That a saved image opens again.

@@ -1,9 +1,45 @@
-// Compares the queue's refusals and erases with a model that packs reports into sectors.
+// Checks when the queue refuses a report and when it erases: first by example, and then beside a
+// model that packs reports into sectors.
 
 import flashqueue { Chip, Geometry, Queue, Refusal }
 import random
 import flashqueue/flash { Flash }
-import ./helpers { chip_of }
+import ./helpers { bytes_of, chip_of, drain, numbered, small }
+
+test "a full queue refuses a report, and writes nothing" with Flash = Chip.new(small) {
+  var queue = Queue.open()
+  for n in 0..6 { _ = queue.append(numbered(n)) }
+
+  image = copy Flash.image
+  expect queue.append(numbered(6)) fails :full
+  expect Flash.image == image
+  expect bytes_of(drain(edit queue)) == List.filled_by(6, numbered)
+}
+
+test "a sector is reused once all of it is delivered" with Flash = Chip.new(small) {
+  var queue = Queue.open()
+  ids = List.filled_by(6, n => queue.append(numbered(n)))
+  queue.mark_delivered(ids[0])
+  expect queue.append(numbered(6)) fails :full
+
+  queue.mark_delivered(ids[1])
+  expect Flash.erase_counts == [0, 0, 0]
+  expect queue.append(numbered(6)) > ids[5]
+  expect Flash.erase_counts == [1, 0, 0]
+
+  queue = Queue.open()
+  expect bytes_of(drain(edit queue)) == List.filled_by(5, n => numbered(n + 2))
+}
+
+test "sectors wear evenly, and a restart costs no erase" with Flash = Chip.new(small) {
+  for n in 0..60 {
+    var queue = Queue.open()
+    _ = queue.append(numbered(n))
+    expect bytes_of(drain(edit queue)) == [numbered(n)]
+  }
+
+  expect Flash.erase_counts == [9, 9, 9]
+}
 
 data ModelSector { free: Int, owed: Int }
 

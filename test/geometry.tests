@@ -3,7 +3,10 @@
 import flashqueue { Chip, Geometry, PowerCut, Queue, Refusal, Tear }
 import random
 import flashqueue/flash { Flash }
-import ./helpers { chip_of, first_sector_delivered, ids_of, owed_in, small }
+import ./helpers {
+  bytes_of, chip_of, first_sector_delivered, ids_of, numbered, open_image, owed_in, sample_image,
+  small,
+}
 
 // Every other geometry of the same total size.
 fn others(shape: Geometry) -> List<Geometry> {
@@ -22,6 +25,12 @@ fn expect_others_refused(chip: Chip) {
       expect Flash.image == chip.image
     }
   }
+}
+
+test "a saved image opens, but only with its own geometry" {
+  expect bytes_of(owed_in(small, sample_image())) == List.filled_by(3, numbered)
+  other = Geometry { sector_size: 96, sector_count: 2 }
+  expect open_image(other, sample_image()) fails :other_geometry
 }
 
 test "other geometries are refused after sector 0 is erased ahead" {
