@@ -131,6 +131,19 @@ fn Parlour.owed_reports(edit self) -> List<Report> {
 
 fn Parlour.owed(edit self) -> List<Int> { ids_of(@owed_reports()) }
 
+test "the sender sends a large report alone, and keeps three batches in flight" {
+  var parlour = Parlour(Chip.new(Geometry { sector_size: 64, sector_count: 4 }))
+  ids = [38, 20, 10, 20, 10, 20].map(size => parlour.append(List.filled(size, u8(size))))
+  expect ids == [21, 85, 110, 149, 174, 213]
+  expect ids_of(parlour.send().reports) == [21]
+  expect ids_of(parlour.send().reports) == [85, 110]
+  expect ids_of(parlour.send().reports) == [149, 174]
+  expect parlour.next_batch() is none
+
+  parlour.hear(Ack { first: 21, last: 21 })
+  expect ids_of(parlour.send().reports) == [213]
+}
+
 test "a report that reuses a kept id stays owed" {
   var parlour = Parlour(), receiver = Receiver {}
   expect parlour.append("Daisy") == 21

@@ -4,7 +4,7 @@
 import flashqueue { Chip, Geometry, Queue, Refusal }
 import random
 import flashqueue/flash { Flash }
-import ./helpers { bytes_of, chip_of, drain, numbered, small }
+import ./helpers { bytes_of, chip_of, drain, ids_of, numbered, owed_in, small }
 
 test "a full queue refuses a report, and writes nothing" with Flash = Chip.new(small) {
   var queue = Queue.open()
@@ -39,6 +39,25 @@ test "sectors wear evenly, and a restart costs no erase" with Flash = Chip.new(s
   }
 
   expect Flash.erase_counts == [9, 9, 9]
+}
+
+test "the smallest chip holds one report of 6 bytes in each sector" {
+  shape = Geometry { sector_size: 32, sector_count: 2 }
+  var chip = Chip.new(shape)
+  with Flash = edit chip {
+    var queue = Queue.open()
+    expect queue.max_report_size() == 6
+    expect queue.append("Bramble") fails :too_large
+    expect queue.append("Clover") == 21 and queue.append("Clover") == 53
+    expect queue.append("") fails :full
+
+    queue.mark_delivered(21)
+    expect queue.append("") == 85
+  }
+
+  expect chip.erase_counts == [1, 0]
+  expect ids_of(owed_in(shape, chip.image)) == [53, 85]
+  expect chip_of(shape, chip.image).erase_counts == [0, 0]
 }
 
 data ModelSector { free: Int, owed: Int }

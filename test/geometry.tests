@@ -67,6 +67,16 @@ test "a chip with no queue opens as an empty one with any geometry" {
   for shape in others(small) + [small] { expect owed_in(shape, image) == [] }
 }
 
+// This is a limit that README.md gives.
+test "a chip that its own geometry refuses as damaged may look empty to another"
+    with Flash = Chip.new(small) {
+  var queue = Queue.open()
+  expect List.filled_by(2, _ => queue.append([u8(0x5a); 38])) == [21, 85]
+  Flash.erase(0)
+  expect Queue.open() fails :damaged_at(0)
+  expect owed_in(Geometry { sector_size: 96, sector_count: 2 }, Flash.image) == []
+}
+
 // The header that a geometry gives its sectors on the first lap, with the next one released.
 fn header_for(shape: Geometry) -> List<u8> {
   with Flash = Chip.new(shape) {

@@ -17,6 +17,17 @@ test "a chip that holds other data is erased a sector at a time" {
   expect chip.erase_counts == [1, 1, 0]
 }
 
+test "a chip of zeros is refused until every sector has been erased"
+    with Flash = chip_of(small, [u8(0); 192]) {
+  for sector in 0..3 {
+    expect Queue.open() fails :damaged_at(address) and address == 64 * sector
+    Flash.erase(sector)
+  }
+
+  var queue = Queue.open()
+  expect queue.append("Daisy") == 21
+}
+
 test "one stray bit at the end of a sector is erased before the sector is used" {
   shape = Geometry { sector_size: 600, sector_count: 2 }
   with Flash = Chip.new(shape) {

@@ -6,7 +6,7 @@ import flashqueue {
 }
 import random
 import flashqueue/flash { Flash }
-import ./helpers { chip_of, owed_in }
+import ./helpers { chip_of, five_reports, ids_of, owed_in, small }
 
 data Request { most_reports: Int, most_bytes: Int, after: Int? }
 
@@ -345,6 +345,43 @@ test "a queue that was cut short does nothing until it's opened again" {
   }
 
   expect rig.chip.image == image
+}
+
+test "a cut in opening the queue changes nothing" with Flash = Chip.new(small) {
+  _ = five_reports()
+  image = copy Flash.image
+  since = Flash.read.calls.size
+  _ = Queue.open()
+  for operations in 0..Flash.read.calls.size - since {
+    Flash.power_on_for(operations, :everything)
+    expect Queue.open() fails PowerCut {}
+    Flash.power_on()
+    expect Flash.image == image and Queue.open().owed == 5
+  }
+}
+
+test "a cut in `oldest` leaves the queue open" with Flash = Chip.new(small) {
+  var queue = five_reports()
+  Flash.power_on_for(0, :nothing)
+  expect queue.oldest() fails PowerCut {}
+
+  Flash.power_on()
+  expect queue.oldest()?.id == 21
+  queue.mark_delivered(21)
+  expect ids_of(owed_in(small, Flash.image)) == [36, 85, 110, 149]
+}
+
+test "an empty report is accepted in two operations, and not in one" with Flash = Chip.new(small) {
+  var queue = Queue.open()
+  expect queue.append("Daisy") == 21
+  Flash.power_on_for(1, :nothing)
+  expect queue.append("") fails PowerCut {}
+
+  Flash.power_on()
+  queue = Queue.open()
+  expect ids_of(owed_in(small, Flash.image)) == [21]
+  Flash.power_on_for(2, :nothing)
+  expect queue.append("") == 36
 }
 
 test "a half-written record costs only its own space" {

@@ -2,7 +2,7 @@
 
 import flashqueue { Chip, NotOldest, Queue, Report }
 import flashqueue/flash { Flash }
-import ./helpers { bytes_of, drain, numbered, small }
+import ./helpers { bytes_of, drain, five_reports, numbered, small }
 
 test "reports come out in order, and stay until they're delivered" with Flash = Chip.new(small) {
   var queue = Queue.open()
@@ -55,6 +55,11 @@ test "only the oldest report can be marked delivered" with Flash = Chip.new(smal
   }
 
   expect queue.owed == 2 and queue.oldest()?.id == first
+}
+
+test "a refused delivery names the id that came too soon" with Flash = Chip.new(small) {
+  var queue = five_reports()
+  expect queue.mark_delivered(85) fails NotOldest { id: 85 }
 }
 
 test "a repeated acknowledgment doesn't deliver the next report" with Flash = Chip.new(small) {
