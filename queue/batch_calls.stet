@@ -28,7 +28,7 @@ pub fn Queue.read_batch(
         fails OverLimit(over) and over.id == rest[0].id(@shape) and over.size == rest[0].bytes.size
       } else {
         succeeds
-          and are_first_of(@shape, result.reports, rest)
+          and is_prefix_of(@shape, result.reports, rest)
           and is_longest(result.reports, rest, most_reports, most_bytes)
           and result.follows == if is_owed { after } else { none }
       }
@@ -222,7 +222,7 @@ fn Queue.owed_after(self, record: Record) -> Record? {
     if @has_read(image) and not fails PowerCut(_) {
       all = contents.all_owed(@shape, image)
       every index in 0..all.size {
-        if record.is_for(all[index]) { succeeds and is_first_of(result, all[index + 1..]) }
+        if record.is_for(all[index]) { succeeds and points_at_first(result, all[index + 1..]) }
       }
     }
   } by {
@@ -236,25 +236,6 @@ fn Queue.owed_after(self, record: Record) -> Record? {
   // If a header in the newest sector was wiped, the reports after it would be passed over.
   if next is none and cursor != head { fail Unreadable.damaged_at(cursor.address(@shape)) }
   next
-}
-
-fn Queue.report_in(self, record: Record) -> Report {
-  claim (fails PowerCut(_)) == chip_lost_power()
-  claim if succeeds {
-    result.id == record.place.id(@shape) and result.bytes.size == record.size
-  }
-
-  claim every image: List<u8> {
-    if succeeds and @has_read(image) {
-      every report in contents.all_owed(@shape, image) {
-        if record.is_for(report) { result.bytes == report.bytes }
-      }
-    }
-  } by {
-    contents.locate_all(@shape, image)
-  }
-
-  Report { id: record.place.id(@shape), bytes: ring.read_report(@shape, record) }
 }
 
 // Whether a record is inside a sector, and no later than the newest.

@@ -84,8 +84,7 @@ pub fn Queue.oldest(self) -> Report? fails PowerCut | MustReopen uses Flash {
   claim before Flash.read(address, into) { is_on_chip(@shape, address, into.size) }
 
   if @is_interrupted { fail MustReopen {} }
-  tail = try @tail
-  Report { id: tail.place.id(@shape), bytes: ring.read_report(@shape, tail) }
+  @report_in(try @tail)
 }
 
 // Marks the oldest report as delivered. An earlier id does nothing, since an acknowledgment may
@@ -258,9 +257,9 @@ internal fn Queue.place_for(self, report_size: Size) -> Place fails Refusal {
 
   if report_size > @max_report_size() { fail :too_large }
 
-  head = @head else return ring.first_place(0)
+  head = @head else return ring.first_place(@next_turn())
   fits = head.offset + record_header_size + report_size <= @shape.sector_size
-  turn: Int = if fits { head.turn } else { head.turn + 1 }
+  turn: Int = if fits { head.turn } else { @next_turn() }
   if @refusal_of(turn) is some(refusal) { fail refusal }
   if fits { head } else { ring.first_place(turn) }
 }
@@ -275,6 +274,26 @@ internal fn Queue.refusal_of(self, turn: Int) -> Refusal? {
 // The turn of the next sector to be started.
 internal fn Queue.next_turn(self) -> Int {
   if @head is some(head) { head.turn + 1 } else { 0 }
+}
+
+// Reads a record's report from the chip.
+fn Queue.report_in(self, record: Record) -> Report {
+  claim (fails PowerCut(_)) == chip_lost_power()
+  claim if succeeds {
+    result.id == record.place.id(@shape) and result.bytes.size == record.size
+  }
+
+  claim every image: List<u8> {
+    if succeeds and @has_read(image) {
+      every report in contents.all_owed(@shape, image) {
+        if record.is_for(report) { result.bytes == report.bytes }
+      }
+    }
+  } by {
+    contents.locate_all(@shape, image)
+  }
+
+  Report { id: record.place.id(@shape), bytes: ring.read_report(@shape, record) }
 }
 
 // Whether an id comes before every report that's owed or still to be appended.

@@ -35,9 +35,10 @@ internal spec fn Queue.matches(self, shape: Geometry, image: [u8]) -> Bool {
 }
 
 // Whether this queue's oldest report is the first of these, or neither has any.
-spec fn Queue.starts_like(self, owed: [contents.Owed]) -> Bool { is_first_of(@tail, owed) }
+spec fn Queue.starts_like(self, owed: [contents.Owed]) -> Bool { points_at_first(@tail, owed) }
 
-spec fn is_first_of(found: Record?, owed: [contents.Owed]) -> Bool {
+// Whether a record has the place and size of the first of these reports, or there's neither.
+spec fn points_at_first(found: Record?, owed: [contents.Owed]) -> Bool {
   if found is some(record) { owed.size > 0 and record.is_for(owed[0]) } else { owed.size == 0 }
 }
 
@@ -71,7 +72,7 @@ spec fn unread(shape: Geometry, all: [contents.Owed], after: Int?) -> [contents.
 }
 
 // Whether these are the first of the owed reports, each with its own id and bytes.
-spec fn are_first_of(shape: Geometry, reports: [Report], owed: [contents.Owed]) -> Bool {
+spec fn is_prefix_of(shape: Geometry, reports: [Report], owed: [contents.Owed]) -> Bool {
   reports.size <= owed.size and every i, report in reports {
     report.id == owed[i].id(shape) and report.bytes == owed[i].bytes
   }
@@ -103,7 +104,7 @@ spec fn has_gathered(
   all = contents.all_owed(shape, image)
   rest = unread(shape, all, after)
   passed = all.size - rest.size + reports.size
-  are_first_of(shape, reports, rest)
+  is_prefix_of(shape, reports, rest)
     and if previous is some(record) {
       passed > 0 and record.is_for(all[passed - 1])
     } else {
