@@ -17,6 +17,7 @@ import ./contents
 import ./flash { Flash }
 import ./layout { record_header_size, sector_header_size }
 import ./ring { Place, Record, reads_show }
+import ./scan
 
 pub type Chip = chip.Chip
 pub type Tear = chip.Tear

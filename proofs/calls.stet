@@ -7,11 +7,12 @@ import ../flash { Flash, PowerCut, erased_byte }
 import ../flashqueue { Queue, Refusal }
 import ../layout
 import ../ring { Place }
+import ../scan
 import ./stages { Plan }
 import ./writes
 
 pub fn open(edit chip: Chip) -> Queue {
-  // This meets the condition of the claims in ring.stet.
+  // This meets the condition of the claims in scan.stet and ring.stet.
   claim every ring.read_bytes(address, found) returned _ {
     address + found.size <= old chip.image.size
       and found == (old chip.image)[address..address + found.size]
@@ -20,10 +21,10 @@ pub fn open(edit chip: Chip) -> Queue {
   proof {
     unfold Queue.open
     unfold Queue.scan
-    unfold ring.find_span
-    unfold ring.check_geometry
-    unfold ring.check_headers
-    unfold ring.sector_state_of
+    unfold scan.find_span
+    unfold scan.check_geometry
+    unfold scan.check_headers
+    unfold scan.sector_state_of
     unfold ring.next_owed
     unfold ring.record_state_at
     unfold ring.is_blank_from

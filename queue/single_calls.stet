@@ -205,12 +205,12 @@ internal fn Queue.scan(shape: Geometry) -> Queue {
     }
   }
 
-  span = ring.find_span(shape) else {
-    ring.check_geometry(shape)
+  span = scan.find_span(shape) else {
+    scan.check_geometry(shape)
     return Queue { shape }
   }
 
-  ring.check_headers(shape, span)
+  scan.check_headers(shape, span)
   prove every image: List<u8> {
     if reads_show(shape, image) { contents.has_headers(shape, image, span.first, span.last) }
   } by {
