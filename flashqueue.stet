@@ -18,6 +18,7 @@ import ./flash { Flash }
 import ./layout { record_header_size, sector_header_size }
 import ./ring { Place, Record, reads_show }
 import ./scan
+import ./sectors
 
 pub type Chip = chip.Chip
 pub type Tear = chip.Tear

@@ -1,5 +1,6 @@
-// Reads and writes the records on the chip. It keeps no state of its own. Some helpers are only
-// `pub` so that proofs/calls.stet can unfold them.
+// Names the places on the ring of sectors, and reads and writes the records at them. It keeps no
+// state of its own. scan.stet reads the sectors' headers, and sectors.stet erases and starts
+// sectors. Some helpers are only `pub` so that a proof can unfold them.
 
 import ./contents {
   Owed, free_at, free_from, has_sound_records, is_blank, owed_from, sector_of, state_at,
@@ -293,71 +294,6 @@ pub fn record_state_at(shape: Geometry, place: Place) -> layout.RecordState {
   var header = [u8(0); record_header_size]
   read_bytes(place.address(shape), edit header)
   layout.record_state(header)
-}
-
-// Makes a sector ready for a turn's records, and gives up whatever it held. After a power cut this
-// is run again, and doesn't repeat an erase that had finished.
-pub fn start_turn(shape: Geometry, turn: Turn) {
-  require turn / shape.sector_count <= u32.max_value()
-
-  claim before Flash.erase(_) {
-    turn < shape.sector_count or Flash.program(bytes: [layout.next_released_status]) returned _
-  }
-
-  release_for(shape, turn)
-  header = layout.sector_header(shape, u32(turn / shape.sector_count))
-  if not is_ready(shape, turn, header) { Flash.erase(turn % shape.sector_count) }
-  Flash.program(Place { turn, offset: 0 }.address(shape), header)
-}
-
-// Makes the erase that `start_turn` would, without starting the turn. Returns whether there was one
-// to make.
-pub fn erase_for(shape: Geometry, turn: Turn) -> Bool {
-  require turn / shape.sector_count <= u32.max_value()
-
-  claim before Flash.erase(_) {
-    turn < shape.sector_count or Flash.program(bytes: [layout.next_released_status]) returned _
-  }
-
-  claim every image: List<u8> {
-    if succeeds and reads_show(shape, image) {
-      result == not contents.is_ready_for(sector_of(shape, image, turn), shape, turn)
-    }
-  }
-
-  header = layout.sector_header(shape, u32(turn / shape.sector_count))
-  if is_ready(shape, turn, header) { return false }
-
-  release_for(shape, turn)
-  Flash.erase(turn % shape.sector_count)
-  true
-}
-
-// Has every later scan leave out what this turn's sector holds from the lap before.
-pub fn release_for(shape: Geometry, turn: Turn) {
-  if turn >= shape.sector_count {
-    status = Place { turn: turn - 1, offset: layout.sector_status_at }
-    Flash.program(status.address(shape), [layout.next_released_status])
-  }
-}
-
-// Whether programming this turn's header would leave exactly it in the sector, and nothing else.
-pub fn is_ready(shape: Geometry, turn: Turn, header: [u8; sector_header_size]) -> Bool {
-  proved require contents.is_header_for(header, shape, turn)
-
-  claim every image: List<u8> {
-    if succeeds and reads_show(shape, image) {
-      result == contents.is_ready_for(sector_of(shape, image, turn), shape, turn)
-    }
-  }
-
-  var found = [u8(0); sector_header_size]
-  read_bytes(Place { turn, offset: 0 }.address(shape), edit found)
-  for i, byte in header {
-    if (found[i] & byte) != byte { return false }
-  }
-
-  is_blank_from(shape, first_place(turn))
 }
 
 // Whether the sector is erased from this place to its end.

@@ -8,6 +8,7 @@ import ../flashqueue { Queue, Refusal }
 import ../layout
 import ../ring { Place }
 import ../scan
+import ../sectors
 import ./stages { Plan }
 import ./writes
 
@@ -211,13 +212,15 @@ fn append_in_stages(
     }
   }
 
-  claim if applies and ring.reads_show(plan.shape, plan.released) and ring.is_ready returned true {
+  claim if applies
+      and ring.reads_show(plan.shape, plan.released)
+      and sectors.is_ready returned true {
     sector = contents.sector_of(plan.shape, plan.released, plan.turn)
     contents.is_ready_for(sector, plan.shape, plan.turn)
   }
 
   // If it was right to skip any erase, its writes take the sector through the stages.
-  claim if applies and (not ring.is_ready returned true or plan.is_at(plan.released, :ready)) {
+  claim if applies and (not sectors.is_ready returned true or plan.is_at(plan.released, :ready)) {
     went_by_plan(plan, old chip.image, chip.image, succeeds)
   }
 
@@ -227,10 +230,10 @@ fn append_in_stages(
   proof {
     if applies { stages.may_be_ready(plan) }
     unfold Queue.append
-    unfold ring.start_turn
-    unfold ring.release_for
+    unfold sectors.start_turn
+    unfold sectors.release_for
     unfold ring.write_record
-    unfold ring.is_ready
+    unfold sectors.is_ready
     unfold ring.is_blank_from
     unfold ring.read_bytes
   }
@@ -280,7 +283,7 @@ fn erase_ahead_bytes(edit chip: Chip, edit queue: Queue, released: ProofOnly<Lis
   spec sector = turn % shape.sector_count
   spec applies = may_erase(old chip, old queue) and writes.is_released(shape, was, released, turn)
 
-  // It reads only before it writes. This meets the condition of the claims in ring.stet.
+  // It reads only before it writes. This meets the condition of the claims in sectors.stet.
   claim every ring.read_bytes(address, found) returned _ {
     address + found.size <= was.size and found == was[address..address + found.size]
   }
@@ -303,9 +306,9 @@ fn erase_ahead_bytes(edit chip: Chip, edit queue: Queue, released: ProofOnly<Lis
 
   proof {
     unfold Queue.erase_ahead
-    unfold ring.erase_for
-    unfold ring.release_for
-    unfold ring.is_ready
+    unfold sectors.erase_for
+    unfold sectors.release_for
+    unfold sectors.is_ready
     unfold ring.is_blank_from
     unfold ring.read_bytes
   }
@@ -348,8 +351,8 @@ fn append_erases(
     }
   }
 
-  claim ring.is_ready returned false or chip.erase_counts == old chip.erase_counts
-  claim if applies and ring.reads_show(shape, released) and ring.is_ready returned false {
+  claim sectors.is_ready returned false or chip.erase_counts == old chip.erase_counts
+  claim if applies and ring.reads_show(shape, released) and sectors.is_ready returned false {
     not is_ready
   }
 
@@ -361,10 +364,10 @@ fn append_erases(
 
   proof {
     unfold Queue.append
-    unfold ring.start_turn
-    unfold ring.release_for
+    unfold sectors.start_turn
+    unfold sectors.release_for
     unfold ring.write_record
-    unfold ring.is_ready
+    unfold sectors.is_ready
     unfold ring.is_blank_from
     unfold ring.read_bytes
   }

@@ -64,7 +64,7 @@ pub fn Queue.append(edit self, report: [u8]) -> Int fails Refusal | PowerCut | M
   place = @place_for(report.size)
 
   @is_interrupted = true
-  if place.turn != @head?.turn { ring.start_turn(@shape, place.turn) }
+  if place.turn != @head?.turn { sectors.start_turn(@shape, place.turn) }
   ring.write_record(place.address(@shape), report)
   @is_interrupted = false
 
@@ -188,7 +188,7 @@ pub fn Queue.erase_ahead(edit self) -> Bool fails PowerCut | MustReopen uses Fla
   if @refusal_of(turn) is not none { return false }
 
   @is_interrupted = true
-  has_erased = ring.erase_for(@shape, turn)
+  has_erased = sectors.erase_for(@shape, turn)
   @is_interrupted = false
   has_erased
 }
