@@ -15,6 +15,8 @@ pub fn start_turn(shape: Geometry, turn: Turn) {
     turn < shape.sector_count or Flash.program(bytes: [layout.next_released_status]) returned _
   }
 
+  // Safety only needs the release to come before the erase. This call writes in any case, so it
+  // releases first, and proofs/stages.stet can follow each start from the same released image.
   release_for(shape, turn)
   header = layout.sector_header(shape, u32(turn / shape.sector_count))
   if not is_ready(shape, turn, header) { Flash.erase(turn % shape.sector_count) }
@@ -36,6 +38,7 @@ pub fn erase_for(shape: Geometry, turn: Turn) -> Bool {
     }
   }
 
+  // Unlike `start_turn`, this reads first, since it mustn't write if there's nothing to erase.
   header = layout.sector_header(shape, u32(turn / shape.sector_count))
   if is_ready(shape, turn, header) { return false }
 
@@ -53,6 +56,8 @@ pub fn release_for(shape: Geometry, turn: Turn) {
 }
 
 // Whether programming this turn's header would leave exactly it in the sector, and nothing else.
+// The header is passed in since `start_turn` goes on to program it, and building it twice is
+// slower.
 pub fn is_ready(shape: Geometry, turn: Turn, header: [u8; sector_header_size]) -> Bool {
   proved require contents.is_header_for(header, shape, turn)
 
