@@ -83,7 +83,10 @@ pub fn oldest(edit chip: Chip, queue: Queue) -> Report? {
     }
   }
 
-  proof contents.locate_oldest(chip.shape, chip.image)
+  prove if owed(chip).size > 0 { contents.is_located(chip.shape, chip.image, 0) } by {
+    contents.locate_all(chip.shape, chip.image)
+  }
+
   with Flash = edit chip { queue.oldest() }
 }
 

@@ -90,26 +90,6 @@ pub proof fn first_in_turns(shape: Geometry, image: [u8], first: Int, last: Int)
   }
 }
 
-// Where a chip's oldest report is, and that a scan from its end finds the others.
-pub proof fn locate_oldest(shape: Geometry, image: [u8]) {
-  spec owed = all_owed(shape, image)
-  spec last = newest(shape, image)
-
-  claim if owed.first() is some(oldest) {
-    sector = sector_of(shape, image, oldest.turn)
-    first_kept(shape, image, last) <= oldest.turn <= last
-      and oldest.offset >= sector_header_size
-      and oldest.is_in(sector)
-      and owed_from(shape, image, oldest.turn, oldest.end(), last) == owed[1..]
-      and free_from(sector, oldest.end()) == free_at(sector)
-  }
-
-  if owed.first() is some(oldest) {
-    first_in_turns(shape, image, first_kept(shape, image, last), last)
-    first_in_sector(sector_of(shape, image, oldest.turn), oldest.turn, sector_header_size)
-  }
-}
-
 pub proof fn order_in_sector(sector: [u8], turn: Int, at: Int) {
   spec owed = owed_in(sector, turn, at)
 
@@ -193,6 +173,7 @@ pub spec fn is_located(shape: Geometry, image: [u8], index: Int) -> Bool {
     and free_from(sector, report.end()) == free_at(sector)
 }
 
+// Each of a chip's reports is located. For the oldest, that's `is_located` with an index of 0.
 pub proof fn locate_all(shape: Geometry, image: [u8]) {
   spec last = newest(shape, image)
 

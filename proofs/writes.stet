@@ -166,7 +166,8 @@ pub proof fn delivery(shape: Geometry, was: [u8]) {
   first = first_kept(shape, was, last)
   (sector_was, sector_now) = (sector_of(shape, was, turn), sector_of(shape, now, turn))
   status_at = owed[0].offset + record_status_at
-  contents.locate_oldest(shape, was)
+  contents.locate_all(shape, was)
+  prove contents.is_located(shape, was, 0)
   contents.first_in_turns(shape, was, first, last)
   prove sector_was[status_at] == layout.valid_status
   prove was.get(status_address(shape, owed[0])) == layout.valid_status
