@@ -5,13 +5,14 @@
 // Some claims begin with a fact about calls, such as `Queue.append called`. Keep those, since the
 // prover only reliably uses a helper's claims about calls to prove another such claim.
 
-import ./proofs/calls
 import ./chip { Chip }
 import ./contents { Owed }
 import ./flash { Flash, Geometry, PowerCut }
 import ./flashqueue { Queue, Refusal, Report }
-import ./ring
+import ./proofs/appends
+import ./proofs/calls
 import ./proofs/writes
+import ./ring
 
 pub spec fn owed(chip: Chip) -> [Owed] { contents.all_owed(chip.shape, chip.image) }
 
@@ -164,13 +165,13 @@ pub fn append(edit chip: Chip, edit queue: Queue, report: [u8]) -> Int {
 
   // Each of these three cases just calls `queue.append(report)`.
   place = queue.place_for(report.size) catch _ {
-    return calls.append_refused(edit chip, edit queue, report)
+    return appends.append_refused(edit chip, edit queue, report)
   }
 
   if place.turn == queue.head?.turn {
-    calls.append_to_newest(edit chip, edit queue, report, place)
+    appends.append_to_newest(edit chip, edit queue, report, place)
   } else {
-    calls.append_to_new_turn(edit chip, edit queue, report, place)
+    appends.append_to_new_turn(edit chip, edit queue, report, place)
   }
 }
 
@@ -223,6 +224,6 @@ pub fn next_append_erases(
   if restarts { queue = open(edit chip) }
   erases_before = copy chip.erase_counts
   prove if calls.is_open(chip, queue) { is_next_free(chip) == calls.may_erase(chip, queue) }
-  _ = calls.append_for_wear(edit chip, edit queue, report) catch _ {}
+  _ = appends.append_without_erase(edit chip, edit queue, report) catch _ {}
   chip.erase_counts != erases_before
 }
