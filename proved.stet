@@ -2,15 +2,14 @@
 // outage staged, so they hold wherever the power is cut, and whichever bits the cut tears. Each
 // call is given a sound chip and a queue that matches it, which is what `is_open` says.
 //
-// Some claims begin with a fact about calls, such as `Queue.append called`. Keep those, since the
-// prover only reliably uses a helper's claims about calls to prove another such claim.
+// `about_calls()` is always true, and only steers the prover. The rule is what comes after it.
 
 import ./chip { Chip }
 import ./contents { Owed }
 import ./flash { Flash, Geometry, PowerCut }
 import ./flashqueue { Queue, Refusal, Report }
 import ./proofs/appends
-import ./proofs/calls
+import ./proofs/calls { about_calls }
 import ./proofs/writes
 import ./ring
 
@@ -38,15 +37,14 @@ pub proof fn ids_grow(chip: Chip) {
 
 pub fn open(edit chip: Chip) -> Queue {
   claim chip.shape == old chip.shape and chip.image == old chip.image
+  claim ring.reads_show(old chip.shape, old chip.image)
 
   // The queue learns what the chip holds, and only a power cut keeps it from opening a sound chip.
-  claim ring.reads_show(old chip.shape, old chip.image)
-    and if succeeds { result.matches(chip.shape, chip.image) }
-  claim ring.reads_show(old chip.shape, old chip.image)
-    and if is_sound(chip) { succeeds or fails PowerCut(_) }
+  claim about_calls() and if succeeds { result.matches(chip.shape, chip.image) }
+  claim about_calls() and if is_sound(chip) { succeeds or fails PowerCut(_) }
 
   // No other chip opens, so the claims below cover every queue that a caller can get.
-  claim ring.reads_show(old chip.shape, old chip.image) and if succeeds { is_sound(chip) }
+  claim about_calls() and if succeeds { is_sound(chip) }
 
   calls.open(edit chip)
 }
@@ -56,9 +54,11 @@ pub fn open_written_with(edit chip: Chip, own: Geometry) -> Queue {
   spec holds_queue =
     contents.is_sound(own, old chip.image) and contents.newest(own, old chip.image) >= 0
 
+  claim ring.reads_show(old chip.shape, old chip.image)
+
   // A queue only opens with another geometry if its bytes imitate a header of that geometry, where
   // one of that geometry's sectors starts.
-  claim ring.reads_show(old chip.shape, old chip.image)
+  claim about_calls()
     and if succeeds and holds_queue and own != chip.shape {
       any sector in 0..chip.shape.sector_count {
         contents.lap_of(chip.shape, contents.sector_of(chip.shape, chip.image, sector)) >= 0
@@ -91,10 +91,6 @@ pub fn oldest(edit chip: Chip, queue: Queue) -> Report? {
   with Flash = edit chip { queue.oldest() }
 }
 
-spec fn read_after_marking(was: Chip, is_open: Bool) -> Bool {
-  not is_open or ring.reads_show(was.shape, writes.after_delivery(was.shape, was.image))
-}
-
 pub fn mark_delivered(edit chip: Chip, edit queue: Queue, id: Int) {
   spec is_open = calls.is_open(old chip, old queue)
   spec was = owed(old chip)
@@ -109,10 +105,13 @@ pub fn mark_delivered(edit chip: Chip, edit queue: Queue, id: Int) {
     owed(chip) == was[1..] or (fails PowerCut(_) and owed(chip) == was)
   }
 
-  claim read_after_marking(old chip, is_open)
-    and if is_open and is_oldest { succeeds or fails PowerCut(_) }
-  claim read_after_marking(old chip, is_open)
-    and if is_open { fails PowerCut(_) or queue.matches(chip.shape, chip.image) }
+  // Whatever it reads, it reads from the chip as it is once the report has been marked.
+  claim if is_open {
+    ring.reads_show(old chip.shape, writes.after_delivery(old chip.shape, old chip.image))
+  }
+
+  claim about_calls() and if is_open and is_oldest { succeeds or fails PowerCut(_) }
+  claim about_calls() and if is_open { fails PowerCut(_) or queue.matches(chip.shape, chip.image) }
 
   prove if is_open { is_oldest == queue.is_oldest(id) }
   marked: ProofOnly<List<u8>> = proof_only(writes.after_delivery(chip.shape, chip.image))
@@ -137,10 +136,11 @@ pub fn append(edit chip: Chip, edit queue: Queue, report: [u8]) -> Int {
   spec shape = old chip.shape
   spec was = owed(old chip)
 
-  claim Queue.append called and if is_open { is_sound(chip) and next_id(old chip) <= next_id(chip) }
+  claim Queue.append called
+  claim about_calls() and if is_open { is_sound(chip) and next_id(old chip) <= next_id(chip) }
 
   // An accepted report goes after the others. After a cut, it's there whole or not at all.
-  claim Queue.append called
+  claim about_calls()
     and if is_open {
       if succeeds {
         has_added(old chip, chip, report) and result == owed(chip)[was.size].id(shape)
@@ -151,8 +151,7 @@ pub fn append(edit chip: Chip, edit queue: Queue, report: [u8]) -> Int {
       }
     }
 
-  claim Queue.append called
-    and if is_open { fails PowerCut(_) or queue.matches(chip.shape, chip.image) }
+  claim about_calls() and if is_open { fails PowerCut(_) or queue.matches(chip.shape, chip.image) }
 
   // No sector is erased while the chip has an owed report in it.
   claim before Flash.erase(sector) {
@@ -188,18 +187,20 @@ spec fn is_next_free(chip: Chip) -> Bool {
 pub fn erase_ahead(edit chip: Chip, edit queue: Queue) -> Bool {
   spec is_open = calls.is_open(old chip, old queue)
 
+  claim Queue.erase_ahead called
+
   // Wherever it's cut, no report is lost, changed or brought back, and no id is skipped.
   claim if is_open {
     is_sound(chip) and owed(chip) == owed(old chip) and next_id(chip) == next_id(old chip)
   }
 
-  claim Queue.erase_ahead called
+  claim about_calls()
     and if is_open {
       fails PowerCut(_) or (succeeds and queue.matches(chip.shape, chip.image))
     }
 
   // It erases just if the next sector is free and isn't ready, and then that sector is ready.
-  claim Queue.erase_ahead called
+  claim about_calls()
     and if is_open and succeeds {
       result == (is_next_free(old chip) and not is_next_ready(old chip))
         and if result { is_next_ready(chip) } else { chip.image == old chip.image }
@@ -216,9 +217,8 @@ pub fn next_append_erases(
   restarts: Bool,
   report: [u8],
 ) -> Bool {
-  claim if succeeds {
-    Queue.append called and if calls.is_open(old chip, old queue) { not result }
-  }
+  claim if succeeds { Queue.append called }
+  claim about_calls() and if succeeds and calls.is_open(old chip, old queue) { not result }
 
   _ = erase_ahead(edit chip, edit queue)
   if restarts { queue = open(edit chip) }

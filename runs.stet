@@ -5,6 +5,7 @@
 import ./chip { Chip, Tear }
 import ./flash { Geometry, PowerCut }
 import ./flashqueue { Queue, Refusal }
+import ./proofs/calls { about_calls }
 import ./proved
 
 pub type Step = append(List<u8>) | deliver | erase_ahead
@@ -45,9 +46,6 @@ fn run_from_empty(edit chip: Chip, spells: [Spell]) -> Bool {
 
   true
 }
-
-// This is always true. It has the prover use the helpers' claims about calls (see proved.stet).
-spec fn about_calls() -> Bool { Queue.append called or not Queue.append called }
 
 // A caller never learns the id of a report whose append was cut.
 data Entry { id: Int?, bytes: List<u8> }

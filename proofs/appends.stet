@@ -16,7 +16,7 @@ import ../flashqueue { Queue, Refusal }
 import ../layout
 import ../ring { Place }
 import ../sectors
-import ./calls { is_open, may_erase }
+import ./calls { about_calls, is_open, may_erase }
 import ./stages { Plan }
 import ./writes
 
@@ -95,7 +95,8 @@ pub fn append_to_new_turn(edit chip: Chip, edit queue: Queue, report: [u8], plac
     and (old queue).place_for(report.size) returns found
     and found == place
 
-  claim Queue.append called and if applies { is_outcome(old chip, chip, place, report, succeeds) }
+  claim Queue.append called
+  claim about_calls() and if applies { is_outcome(old chip, chip, place, report, succeeds) }
 
   spec was = chip.image
   plan: ProofOnly<Plan> = proof_only(
@@ -165,7 +166,7 @@ fn append_to_new_turn_bytes(
   }
 
   claim Queue.append called
-    and if applies { went_by_plan(plan, old chip.image, chip.image, succeeds) }
+  claim about_calls() and if applies { went_by_plan(plan, old chip.image, chip.image, succeeds) }
 
   proof {
     if applies { stages.may_be_ready(plan) }
@@ -187,6 +188,7 @@ pub fn append_without_erase(edit chip: Chip, edit queue: Queue, report: [u8]) ->
   spec is_due = is_free and not contents.is_next_ready(old chip.shape, old chip.image)
 
   claim Queue.append called
+  claim about_calls()
     and if is_open(old chip, old queue) and not is_due {
       chip.erase_counts == old chip.erase_counts
     }
@@ -222,7 +224,7 @@ fn append_without_erase_bytes(
   }
 
   claim Queue.append called
-    and if applies and is_ready { chip.erase_counts == old chip.erase_counts }
+  claim about_calls() and if applies and is_ready { chip.erase_counts == old chip.erase_counts }
   claim if old queue.shape == shape and not may_erase(old chip, old queue) {
     chip.erase_counts == old chip.erase_counts
   }

@@ -12,6 +12,11 @@ import ../scan
 import ../sectors
 import ./writes
 
+// This is always true, so the rule in `claim about_calls() and RULE` is all that follows the `and`.
+// It makes that a claim about calls, and the prover only reliably uses a helper's claims about
+// calls to prove another such claim. Keep it, even where a proof passes without it.
+pub spec fn about_calls() -> Bool { Queue.append called or not Queue.append called }
+
 // Whether the chip is sound, and the queue knows what it holds.
 pub spec fn is_open(chip: Chip, queue: Queue) -> Bool {
   contents.is_sound(chip.shape, chip.image) and queue.matches(chip.shape, chip.image)
@@ -91,8 +96,9 @@ pub fn erase_ahead(edit chip: Chip, edit queue: Queue) -> Bool {
   spec applies = is_open(old chip, old queue) and may_erase(old chip, old queue)
   spec shape = old chip.shape
 
-  claim if applies { writes.is_same_queue(shape, old chip.image, chip.image) }
   claim Queue.erase_ahead called
+  claim if applies { writes.is_same_queue(shape, old chip.image, chip.image) }
+  claim about_calls()
     and if applies and succeeds {
       result == not contents.is_next_ready(shape, old chip.image)
         and contents.is_next_ready(shape, chip.image)
@@ -128,7 +134,8 @@ fn erase_ahead_bytes(edit chip: Chip, edit queue: Queue, released: ProofOnly<Lis
   }
 
   claim Queue.erase_ahead called
-    and ring.reads_show(shape, was)
+  claim ring.reads_show(shape, was)
+  claim about_calls()
     and if applies and succeeds {
       result == not contents.is_ready_for(contents.sector_of(shape, was, turn), shape, turn)
     }
