@@ -3,6 +3,7 @@
 // call is given a sound chip and a queue that matches it, which is what `is_open` says.
 //
 // `about_calls()` is always true, and only steers the prover. The rule is what comes after it.
+// proofs/README.md is a map of the proofs.
 
 import ./chip { Chip }
 import ./contents { Owed }
