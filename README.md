@@ -1,7 +1,8 @@
 # flashqueue
-A persistent queue on simulated flash, which holds a milking parlour's unsent reports through power cuts and lost connections. Wherever the power is cut, every accepted report survives, intact and in order, until it's marked delivered. One may be offered twice.
+This package is a persistent queue on simulated flash. It holds a milking parlour's unsent reports through power cuts and lost connections. Wherever the power is cut, every accepted report survives, intact and in order, until it's marked delivered. Until then the report is *owed*, and it may be offered more than once.
 
-Add it to a program with `stet add DIR farm/flashqueue`, where DIR is this folder.
+## Queue reports, and send them after a power cut
+Add the package to a program with `stet add DIR farm/flashqueue`, where DIR is this folder. Put this in the program's src/main.stet, and run it with `stet run`. It's also here as demo/quick_start.stet.
 
 ```stet
 import farm/flashqueue { Chip, Geometry, PowerCut, Queue }
@@ -11,69 +12,65 @@ fn main() {
   var chip = Chip.new(Geometry { sector_size: 4096, sector_count: 16 })
   var queue = with Flash = edit chip { Queue.open() }
   with Flash = edit chip {
-    _ = queue.append("Daisy 12.4 l")
-    _ = queue.append("Clover 9.8 l")
+    for cow in ["Daisy", "Clover", "Bella", "Molly", "Poppy"] { _ = queue.append(cow) }
   }
 
   // One more operation finishes, and the next is torn after three bytes.
   chip.power_on_for(1, :first_bytes(3))
   with Flash = edit chip {
-    _ = queue.append("Bramble 11.0 l") catch PowerCut {} { Console.print("the power failed") }
+    _ = queue.append("Bramble") catch PowerCut {} { Console.print("the power failed") }
   }
 
   chip.power_on()
   with Flash = edit chip {
     queue = Queue.open()
-    while queue.oldest() is some(report) {
-      Console.print("sending {report.bytes.utf8_lossy()}")
-      queue.mark_delivered(report.id)  // Do this only once it has been acknowledged.
+    while queue.owed > 0 {
+      reports = queue.read_batch(2, queue.max_report_size()).reports
+      cows = reports.map(report => report.bytes.utf8_lossy()).join(" and ")
+      Console.print("sending {cows}")
+
+      // Do this only once the receiver has acknowledged the batch.
+      _ = queue.acknowledge(reports[0].id, reports[reports.size - 1].id)
     }
   }
 }
 ```
-That's demo/basic.stet. It prints that the power failed, and sends Daisy's and Clover's reports.
+The half-written report is never sent, so it prints this:
 
+```text
+the power failed
+sending Daisy and Clover
+sending Bella and Molly
+sending Poppy
+```
+
+**After a `PowerCut` or a report of damage, open the queue again.** A report that was being appended when the power failed is then either there whole or not there, so appending it again may queue it twice, under two ids. If the cut was in `acknowledge` or `erase_ahead`, the same call then finishes the job.
+
+## The calls
 | Call | What it does |
 |-|-|
 | `Queue.open()` | Scans the chip to find where things stood, or fails with `:damaged_at` or `:other_geometry`. |
 | `queue.append(bytes)` | Accepts a report and returns its id, or fails with `:full`, `:too_large` or `:worn_out`. |
-| `queue.oldest()` | Returns the oldest report that's owed, with its id, or none. |
-| `queue.mark_delivered(id)` | Marks that report delivered. An earlier id does nothing, and a later one fails. |
-| `queue.read_batch(most_reports, most_bytes, after: id)` | Returns the longest run of owed reports that keeps both limits, and the id that it follows. `after` is optional. |
+| `queue.oldest()` | Returns the oldest owed report with its id, or none. |
+| `queue.mark_delivered(id)` | Marks the oldest report delivered. An earlier id, which is called *old*, does nothing, and a later one fails. |
+| `queue.read_batch(most_reports, most_bytes, after: id)` | Returns the longest run of owed reports that keeps both limits. `after` is optional. |
 | `queue.acknowledge(first, last)` | Marks the owed reports from one id to the other as delivered, and returns how many that was. |
-| `queue.erase_ahead()` | Erases the next sector now, so that an append won't have to, and returns whether it erased. |
-| `queue.owed`, `queue.max_report_size()` | How many reports wait, and the largest that fits: a sector less 26 bytes. |
-| `chip.power_on_for(n, tear)` | Stages an outage after n operations. The `Tear` says which bits the next one reaches. |
-| `chip.power_on()` | Restores the power. |
-| `chip.image`, `Chip.from_image(shape, bytes)` | The chip's bytes, to keep between runs, and a chip that holds them. |
-| `chip.erase_counts` | How often each sector has been erased. |
+| `queue.erase_ahead()` | Erases the next sector now if it needs that, and returns whether it erased. |
+| `queue.owed`, `queue.max_report_size()` | Give the number of owed reports, and the size of the largest that fits. |
+| `chip.power_on_for(n, tear)`, `chip.power_on()` | Stage an outage after n operations, and restore the power. The `Tear` says which bits the next operation reaches. |
+| `chip.image`, `Chip.from_image(shape, bytes)` | Give the chip's bytes, to keep between runs, and a chip that holds them. |
+| `chip.erase_counts` | Says how often each sector has been erased. |
 
-- **After a `PowerCut`, open the queue again.** A report that was being appended is then either there whole or not there, so appending it again may queue it twice, under two ids.
-- **Ids only grow,** and last across restarts. They start again if you erase the whole chip. After that, or a start from an older image, take the steps under [Starting over](#starting-over).
-- **Starting from an older image reuses ids,** since the queue gives out again those that came after the image was saved. So a report is only a repeat if the receiver has kept that id with those bytes. A new report with the same id and the same bytes still passes for a repeat, so put something in each that sets it apart, such as the time.
-- **Erase a chip of zeros before its first use,** by `Flash.erase` of each sector. `Queue.open` fails with `:damaged_at` on any old data that a torn erase could turn into a sector's header.
-- **Never erase a sector yourself to repair a queue.** Erasing any sector of a chip that has a queue, even one that holds only zeros, can lose owed reports without a word, and reuse their ids. If you do it anyway, start over as you would from an older image.
-- **Keep one open queue for each chip.** Nothing checks that, and two queues would write over each other's reports. The queue reaches the chip through the `Flash` port in flash.stet, which a driver of your own can provide.
-- **A queue only opens with its own geometry.** Any other of the same total size fails with `:other_geometry`, also while sector 0 is erased or torn. The one limit is a report whose bytes imitate a header of the other geometry, where that geometry starts a sector. The image may then open with that geometry too.
-- **Damage that the scan finds stops the chip from opening,** and no call salvages the rest. Other data that's safe to erase opens as an empty queue, and is overwritten.
-- **The chip mustn't lose bits by itself,** since there's no checksum. A cut may change any of the bits that its program or erase would have, and no others, and each bit has to read the same from then on.
-- A chip has 2 to 16,384 sectors, of 32 to 65,536 bytes each.
+The queue reaches the chip through the `Flash` port in flash.stet, which a driver of your own can provide.
 
-## Erasing ahead
-An erase is by far the slowest thing that a real chip does. With 4,096-byte sectors and 42-byte reports, one append in 86 has to make one before its report is safe. **Call `queue.erase_ahead()` whenever the parlour is idle,** such as between cows, and an append that comes straight after it won't erase. Call it again after marking reports delivered, since that can free a sector that it had to leave alone.
+An erase is by far the slowest thing that a real chip does. So call `erase_ahead` whenever the parlour is idle, and again after marking reports delivered, and the next append won't have to erase. It only prepares the next sector, and leaves that alone if it holds an owed report. It's fine to call it often, since its erase takes the place of the append's.
 
-- **It erases only the next sector:** the one after the newest in the ring, or sector 0 if none has been started. So in a long run of appends with no call between them, a second new sector is erased by its append, as usual.
-- **It's fine to call it often.** Its erase takes the place of the append's, also after a restart, so without power cuts the chip has had at most one erase more than if you'd never called it. A call with nothing to do reads at most that one sector.
-- **It returns false and leaves the chip unchanged** if the sector needs no erase, if it still holds an owed report, or if the ring has had its last lap. In the last two cases, an append that needs the sector is refused.
-- **It doesn't start the sector.** Reports go on filling the newest one, with the ids that they'd have had anyway.
-- **After a `PowerCut`, open the queue again,** as after one in `append`. The same call then finishes the job.
+## Batches on a link that loses packets
+`read_batch` starts just after an owed id, and the batch then `follows` that id. With an old id or none, it starts at the oldest report and follows nothing. The byte limit counts only the reports' own bytes, and if the first report alone is over it, the call fails with `OverLimit`, which has that report's id and size.
 
-## Batches
-An id is *owed* if it's an owed report's, and *old* if `mark_delivered` lets it by as a repeat. Both calls fail with `UnknownId` for any other, and write nothing.
+`acknowledge` marks nothing for a repeat, and only what's still owed for an overlap. It fails with `Reversed` if the first id is larger than the last, and with `EarlierOwed` if a report before the first is still owed, which you answer by sending again. Both calls fail with `UnknownId` for an id that's neither owed nor old.
 
-- **`read_batch`** starts just after an owed id, and the batch then `follows` that id. With an old id or none, it starts at the oldest report and follows nothing. The byte limit counts only the reports' own bytes. If the first report alone is over it, the call fails with `OverLimit`, which has that report's id and size. So an empty batch means that nothing is owed from there on.
-- **`acknowledge`** marks 0 reports for a repeat, and only what's still owed for an overlap. It fails with `Reversed` if the first id is larger than the last. If the ids are good but a report before the first is still owed, it fails with `EarlierOwed`: answer that by sending again. A cut leaves some of the earliest reports marked, and after `Queue.open` the same call marks the rest.
-- If either call meets damage, it fails with `:damaged_at`, and the queue has to be opened again.
+This sender and receiver are demo/batches.stet. It prints seven reports, once each and in order, although the second packet is lost.
 
 ```stet
 import farm/flashqueue { Batch, Chip, EarlierOwed, Geometry, OverLimit, Queue, Report }
@@ -170,88 +167,77 @@ fn main() {
   }
 }
 ```
-That's demo/batches.stet. It prints the seven reports, once each and in order, although the second packet is lost. After a `PowerCut`, open the queue again and make a new `Sender`. Acknowledgments that were on their way are still good, so long as the chip is as the cut left it.
 
-If a batch has a report that isn't a repeat, and whose id is no larger than the last one kept, `receive` fails with `IdsReused`. It keeps none of that batch and acknowledges nothing, so the reports stay owed until you start over as below. A batch that only came early gives none.
+After a power cut, make a new `Sender`. Acknowledgments that were on their way are still good, so long as the chip is as the cut left it.
+
+The receiver fails with `IdsReused` if a batch has a report that isn't a repeat, and whose id is no larger than the last one kept. It keeps and acknowledges none of that batch, so the reports stay owed until you start over.
 
 ## Starting over
-Erasing the whole chip, or starting from an older image, gives out ids that have been used before. An acknowledgment has only ids, so **a late one from before can mark a new report delivered that was never sent,** and that report is lost. The queue can't tell the two apart. To go on safely, take all of these steps before anything more is appended or sent:
+Ids only grow, also across restarts, unless you erase the whole chip or start from an older image. The queue then gives out ids that have been used before. An acknowledgment has only ids, so **a late one from before can mark a new report delivered that was never sent,** and that report is lost. To go on safely, take all of these steps before anything more is appended or sent:
 
-1. Stop the sender and the receiver, and **leave nothing from before on the link, in either direction:** no batch, and no acknowledgment.
-2. **Open the queue again,** once the chip has been erased or the image loaded. One that stayed open would offer bytes that aren't reports, and lose those that it accepts.
-3. **Make a new `Sender`.**
-4. **Make a new `Receiver`.** It may be given reports that the old one kept, since an older image still owes what it owed when it was saved.
+1. Stop the sender and the receiver, and leave no batch or acknowledgment from before on the link, in either direction.
+2. Open the queue again, once the chip has been erased or the image loaded. One that stayed open would offer bytes that aren't reports, and lose those that it accepts.
+3. Make a new `Sender`.
+4. Make a new `Receiver`. It may be given reports that the old one kept, since an older image still owes what it owed when it was saved.
 
-The steps don't bring back reports that were owed on the erased chip, or were appended after the image was saved.
+The steps don't bring back reports that were owed on the erased chip, or were appended after the image was saved. A receiver takes a new report for a repeat if it has kept the same id with the same bytes, so put something in each report that sets it apart, such as the time.
 
-## How it works
-A record takes five bytes more than its report. Its size is written first, then the report, and then a status bit is cleared to mark it valid. Another is cleared when it's delivered. Sizes and sector headers are stored beside their complements, so a torn one is always noticed. layout.stet has the details.
-
-A sector is erased only when the ring comes around to it, and either a new report needs its space or `erase_ahead` is called. Before that, a bit in the newest sector's header marks it released, so that a half-finished erase can't bring delivered reports back. Nothing records that the erase was made: the queue reads the sector to see whether it needs one.
-
-A header names its geometry, and every geometry starts a sector at address 0. While that sector is erased or torn, the queue's last sector has a header. So a scan that finds no header of its own also reads the place where each other geometry's last sector starts.
-
-demo/parlour.stet passes 300,000 made-up reports through a 64 KiB chip, with some 200 power cuts, a failing uplink and lost acknowledgments. It takes about 40 ms, and erases once for every 88 reports:
-
-    stet build demo/parlour.stet -o tmp/parlour && tmp/parlour
+## Limits
+- **Sizes are limited.** A chip has 2 to 16,384 sectors, of 32 to 65,536 bytes each. A report is stored in a record that's five bytes longer, and the largest report is a sector less 26 bytes. The sectors are reused in a ring, and new reports are refused as `:worn_out` after 2^32 trips around it.
+- **Keep one open queue for each chip.** Nothing checks that, and two queues would write over each other's reports.
+- **Erase a chip of zeros before its first use,** by `Flash.erase` of each sector. Opening fails with `:damaged_at` on any old data that a torn erase could turn into a sector's header. Other old data opens as an empty queue, and is overwritten.
+- **A damaged queue can't be repaired.** Damage that the scan finds stops the chip from opening, and no call salvages the rest. Never erase a sector yourself, even one that holds only zeros, since that can lose owed reports without a word and reuse their ids. If you do it anyway, start over as you would from an older image.
+- **The chip mustn't lose bits by itself,** since there's no checksum. A cut may change any of the bits that its program or erase would have, and no others, and each bit has to read the same from then on. Any other change can alter or lose a report unnoticed. In the newest sector's header, it can lose that whole sector's reports, and their ids may be used again.
+- **Open a chip with its own geometry.** Another of the same total size fails with `:other_geometry`, with two exceptions. The chip may open if a report's bytes imitate a header of the other geometry, where that geometry starts a sector. And a chip only *holds a queue* if a sector has been started and it opens with its own geometry, so one that's damaged may look empty to another, if neither its first sector nor its last has a header.
 
 ## What's proved
 These hold for `Queue.open`, `append`, `oldest`, `mark_delivered` and `erase_ahead`, on any simulated chip that opens, wherever the power is cut and whichever bits the cut tears:
-- **An accepted report stays on the chip, intact and in order, until it's marked delivered,** and then never comes back. One whose `append` was cut is there whole or not at all. A cut `mark_delivered` removes its own report or none.
-- `oldest` offers the first report that the chip owes, with the bytes and the id that it was accepted with. It never offers a record that isn't marked valid.
+- **An accepted report stays on the chip, intact and in order, until it's marked delivered,** and then never comes back. A cut `append` adds its report whole or not at all, and a cut `mark_delivered` removes its own report or none.
+- `oldest` offers the first report that the chip owes, with the bytes and the id that it was accepted with, and never a half-written one.
 - Each report's id is larger than that of every report before it, across restarts too.
-- `append` changes no owed report, and erases no sector that holds one. When it adds to a sector, it programs only its own record's bytes.
-- `erase_ahead` loses, changes and brings back no report, and leaves the next free place where it was. Unless it's cut, it erases the next sector if an append could use that sector and would have to erase it first, and otherwise leaves the chip unchanged.
-- **An append that comes straight after `erase_ahead` has returned never erases,** even with a restart between them.
+- `append` erases no sector that holds an owed report. When it adds to a sector, it programs only its own record's bytes.
+- `erase_ahead` changes no report, and leaves the next free place where it was. Unless it's cut, it erases just if an append could use the next sector and would have to erase it. An append that comes straight after it has returned never erases, even with a restart between them.
 - Unless a call is cut, the queue agrees with the chip on how many reports are owed, which is the oldest, and where the next one goes.
-- **A chip that holds a queue never opens with another geometry of the same size,** unless its bytes imitate a header of that geometry where one of that geometry's sectors starts.
+- A chip that holds a queue opens with no other geometry of the same size, unless its bytes imitate a header.
 - An erased chip opens, and no cut makes a call report damage. Once a chip has opened, only a cut can stop you from opening it again, reading its oldest report, marking that one delivered or erasing ahead.
 
-proved.stet claims these of each call, in terms that contents.stet defines. runs.stet joins them up: in any run of appends, deliveries, erases ahead, cuts and restarts that begins with an empty queue, the queue's answers agree with a plain list. The lemmas are in proofs/.
-
 These hold for one batch call, if the queue agrees with an undamaged chip and the driver reads that chip correctly:
-- **A batch is the longest run of owed reports that keeps both limits,** from the oldest or from just after the id, in order and with their own ids and bytes. It follows that id only if it's owed, and it's empty only if nothing is owed from there on.
+- **A batch is the longest run of owed reports that keeps both limits,** in order and with their own ids and bytes. It starts and follows as described above, and it's empty only if nothing is owed from there on.
 - An acknowledgment that isn't cut or refused moves the open queue past just the reports up to its last id, and returns how many.
-- Each call fails just when the Batches section says, or on a cut. Neither reports damage where there's none.
+- Unless it's cut, each call fails just when the section on batches says, and never reports damage.
 
 These hold with any driver. Here the oldest report is the one that the open queue remembers as oldest:
-- **An acknowledgment only ever marks the oldest report, and only if that one is in its batch,** wherever it's cut. It erases nothing, and a refused one writes nothing.
-- **Every address that a driver is given is that of a byte on the chip.** No read or program runs past the chip's end, and no erase is of a sector that isn't there.
-- A report is refused only if it's too large for a sector, if it needs the oldest report's sector, or after 2^32 laps. A refusal writes nothing.
-- A record's size is written before its report, and it's marked valid only after the whole report is written. `append` erases at most one sector, and `mark_delivered` none.
-- `erase_ahead` erases only the next sector, at most once, and never if the oldest report or a later one is in it. All that it programs is the bit that releases that sector. It returns true only if it erased, and false only if it wrote nothing.
-- Opening the queue and reading a report or a batch write nothing. The scan and an acknowledgment end whatever is on the chip, as long as the driver's calls do.
-- A call fails with `PowerCut` exactly when one of its reads, programs or erases does.
-- `mark_delivered` with an id that's later than the oldest report's fails, and writes nothing.
-- Once a cut has interrupted `append`, `erase_ahead`, `mark_delivered` or `acknowledge`, or a batch call has reported damage, that queue refuses to append, erase, offer or mark anything.
-- No index, conversion or arithmetic in the package goes out of range, apart from the counters named below.
+- **An acknowledgment only ever marks the oldest report, and only if that one is in its batch,** wherever it's cut.
+- Every read, program and erase that a driver is given lies on the chip.
+- A report is refused only if it's too large, if it needs the oldest report's sector, or after the ring's last trip.
+- A record's size is written before its report, and it's marked valid only after the whole report is written.
+- Opening and reading write nothing. Nor does a refused report, a refused acknowledgment, or a `mark_delivered` with a later id than the oldest report's, which fails.
+- `append` erases at most one sector, and marking reports erases none. `erase_ahead` erases only the next sector, at most once, and never if the oldest report or a later one is in it. All that it programs is the bit that gives that sector up. It returns true only if it erased, and false only if it wrote nothing.
+- A call fails with `PowerCut` exactly when one of its reads, programs or erases does. Once a cut has interrupted a call that can write, or a batch call has reported damage, that queue refuses to append, erase, offer or mark anything.
+- The scan and an acknowledgment end, as long as the driver's calls do.
 
-**The receiver above only acknowledges a batch once it has kept each of its reports,** with that id and those bytes. A batch that it fails on leaves it unchanged.
-
-The chip's program only clears bits that it was asked to, and its erase only sets bits of one sector, even when the power fails. One that finishes does all of its work.
+The receiver above only acknowledges a batch once it has kept each of its reports, with that id and those bytes, and a batch that it fails on leaves it unchanged. The simulated chip's program only clears bits that it was asked to, and its erase only sets bits of one sector, even when the power fails. One that finishes does all of its work.
 
 ### Where the proofs stop
-- The first list is about `Chip`, with one open queue and nothing else writing to it. A driver of your own has to behave as flash.stet says, and nothing checks that.
-- **The first list isn't proved for a program that calls `acknowledge`.** That call writes only by `mark_delivered`, but what it leaves on the chip, and that the next report still goes in the right place, are only tested.
-- The proof of an acknowledgment's count assumes that the call never reads back a status that it has marked. That's only tested (test/batches.tests).
-- The claims are about calls that return or fail, so they don't rule out a panic.
-- A chip that opens is safe from then on, but may have lost something before. There's no checksum, so a bit that changed by itself can alter or lose a report unnoticed. In the newest sector's header, one can lose a whole sector's reports without a word, and their ids may be used again.
-- A chip *holds a queue* if a sector has been started, and it opens with its own geometry. One that its own geometry refuses as damaged may look empty to another, if neither its first sector nor its last has a header.
+- The first list is about `Chip`, with one open queue and nothing else writing to it. Nothing checks that a driver of your own behaves as flash.stet says.
+- **The first list isn't proved for a program that calls `acknowledge`,** as both examples do. That call writes only by `mark_delivered`, but what it leaves on the chip, and that the next report still goes in the right place, are only tested.
+- The proof of an acknowledgment's count assumes that the call never reads back a status that it has marked, which is only tested.
+- The claims are about calls that return or fail, so they don't rule out a panic. `stet add` tells of three calls of `panic`, which the chip makes for an operation past its end, and of three guards, which are on counters that go up by one. No other index, conversion or arithmetic goes out of range. The loop that it says may not end is the acknowledgment's.
 
 ## What's only tested
-- That the chip fails only when an outage has been staged (chip.tests), and that the queue never panics (runs.tests, and test/outages.tests, which cuts the power at every operation).
-- That the sender and receiver above keep every accepted report once and in order, through lost, repeated and reordered packets and power cuts (demo/batches.tests).
-- That the receiver fails with `IdsReused` just when the Batches section says, and that no report stops being owed before it's kept, whichever image the parlour starts from, if the link is empty when it does (demo/batches.tests).
-- That the steps for starting over work (demo/batches.tests).
-- That batches mixed with single calls agree with a plain list through cuts, and that a cut acknowledgment leaves only its earliest reports marked on the chip, with none skipped (test/outages.tests, test/batches.tests).
-- That finding an id reads only its own sector, that large limits cost no more reads, and which address a batch call gives for damage (test/batches.tests).
-- That a chip of random bytes opens.
-- That the wrong geometry's error is `:other_geometry`, that the queue's own headers and records imitate no other geometry's header, and that opening a queue with the right one reads nothing for the others (test/geometry.tests).
-- Which error and address each kind of damage gives: a missing or stale header in an older sector, a stray 0 in a header or in free space, a bad or wiped size or status, or another geometry (test/damage.tests, test/geometry.tests).
-- That a sector is erased only to be reused, once for each lap (test/capacity.tests), and that a cut doesn't repeat an erase that had finished.
-- That erasing ahead costs at most one more erase in all, and that every id and refusal is the one that a chip without the calls gives (test/capacity.tests).
-- That a saved image opens again.
-- That it copes with half a million reports, with a chip of 1 GiB, with erasing ahead all around that chip, and with three million reports in batches (test/full_size.stet).
+- The queue never panics, with the power cut at every operation, and the chip fails only when an outage has been staged.
+- Batches mixed with single calls agree with a plain list through cuts, and a cut acknowledgment leaves only its earliest reports marked.
+- The sender and receiver keep every accepted report once and in order, through lost, repeated and reordered packets and power cuts.
+- The steps for starting over work, and the receiver fails with `IdsReused` just when it should. If the link is empty when the parlour starts from an older image, no report stops being owed before it's kept.
+- Each kind of damage gives the right error and address, and the wrong geometry gives `:other_geometry`. The queue's own headers and records imitate no other geometry's header.
+- A saved image opens again, and so does a chip of random bytes.
+- A sector is erased only to be reused, once for each trip, and a cut doesn't repeat an erase that had finished. Without cuts, erasing ahead costs at most one more erase in all, and changes no id or refusal.
+- Finding an id reads only its own sector, large limits on a batch cost no more reads, and opening a queue with its own geometry reads nothing for the others.
+- The queue copes with half a million reports, with three million in batches, and with a chip of 1 GiB.
 
-## What's checked at run time
-`stet add` tells of three calls of `panic`, three guards and a loop that may not end. The chip panics if a read, a program or an erase goes past its end. The guards are on counters that go up by one: a sector's erases, and the owed reports in `Queue.open` and in `append`. The loop is in `acknowledge`, whose claim proves that it ends.
+## Working on the package
+Start with flashqueue.stet, which lists the calls, and layout.stet, which explains the bytes on the chip. proofs/README.md is a map of the proofs, AGENTS.md says where the tests are, and NOTES.md has the finer rules. Run `stet prove --thorough` and `stet test --thorough --scripts` to check a change.
+
+demo/basic.stet takes reports one at a time. demo/parlour.stet passes 300,000 made-up reports through a 64 KiB chip, with some 200 power cuts. It takes about 40 ms, and erases once for every 88 reports:
+
+    stet build demo/parlour.stet -o tmp/parlour && tmp/parlour
