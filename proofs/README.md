@@ -8,7 +8,7 @@ Read these to see what's promised. Paths are from the project's top.
 |-|-|
 | runs.stet | Any run of calls, cuts and restarts agrees with a plain list. It rests on proved.stet. |
 | proved.stet | What one call does to the reports on the simulated chip, wherever it's cut. It rests on the claims below and on this folder. |
-| queue/single_calls.stet, queue/batch_calls.stet | What each call does with any driver. flashqueue.stet has the claims about addresses. |
+| queue/single_calls.stet, queue/batch_calls.stet | What each call does with any driver, and what it answers if the driver reads a sound chip correctly. flashqueue.stet has the claims about addresses. |
 | ring.stet, scan.stet, sectors.stet | What each helper finds, if its reads agree with some image of the chip (`reads_show`), and the order of its writes. |
 | chip.stet | Which bits a program or an erase may change. |
 
